@@ -1,0 +1,84 @@
+// The tones of a drumhead, from its size, its mass and the tension at each bolt.
+import math { pi }
+import ./basis
+import ./eigen { Eigenpair }
+import ./stress
+
+// These ranges are far wider than any drum needs, and keep every pitch finite.
+pub type Inches = F64 where 1.0 <= it <= 1000.0
+pub type GramsPerSquareMeter = F64 where 1.0 <= it <= 100_000.0
+
+const meters_per_inch = 0.0254
+
+pub data Membrane { diameter: Inches, density: GramsPerSquareMeter }
+
+// The five lowest modes, which carry most of a drum's sound. One with nodal diameters is a pair of
+// tones, which are equal only if the tension is even.
+pub table Mode    | diameters: Size | circles: Size {
+  fundamental     | 0               | 1
+  one_diameter    | 1               | 1
+  two_diameters   | 2               | 1
+  two_circles     | 0               | 2
+  three_diameters | 3               | 1
+}
+
+pub fn Mode.is_pair(self) -> Bool { @diameters > 0 }
+
+// A mode's frequencies in Hz, which are the same unless it's a pair that has split.
+pub data Tone { mode: Mode, low: F64, high: F64 }
+
+pub fn Tone.beat(self) -> F64 { @high - @low }
+
+// One tone for each mode, in the order of `Mode.all`.
+pub data Sound { tones: List<Tone> }
+
+pub fn Sound.pitch(self) -> F64 { @tones[Int(Mode.fundamental)].low }
+
+// Takes the tensions in N/m, in order around the rim. Returns none if part of the head is slack.
+pub fn Membrane.sound(self, tensions: [Int]) -> Sound? {
+  pull = stress.harmonics(tensions.map(tension => F64(tension)), basis.max_order)
+  if not stress.is_taut(pull) { return none }
+
+  size = basis.shapes.size
+  matrix = List.filled_by(size, a => List.filled_by(size, b => basis.stiffness(pull, a, b)))
+  var unclaimed = eigen.decompose(matrix), tones = List<Tone>()
+  for mode in Mode.all {
+    first = @frequency(claim_likest(edit unclaimed, mode))
+    second = if mode.is_pair() { @frequency(claim_likest(edit unclaimed, mode)) } else { first }
+    tones.push(Tone { mode, low: min(first, second), high: max(first, second) })
+  }
+
+  Sound { tones }
+}
+
+// Removes the solution that's most like this mode of an even head, and returns its eigenvalue.
+// Their order alone wouldn't do, since one tone of a split pair can pass the next mode.
+fn claim_likest(edit unclaimed: List<Eigenpair>, mode: Mode) -> F64 {
+  shapes = mode.shapes()
+  likest = unclaimed.find_max_by(pair => math.sum_of(shapes, shape => pair.vector[shape].powi(2)))
+    else panic("the basis has more shapes than there are modes")
+  unclaimed.remove(likest).value
+}
+
+// Returns the positions of this mode's one or two shapes in the basis, the cosine's first.
+fn Mode.shapes(self) -> List<Int> {
+  var found = List<Int>()
+  for position, shape in basis.shapes {
+    if shape.diameters == @diameters and shape.circles == @circles { found.push(position) }
+  }
+
+  found
+}
+
+fn Membrane.frequency(self, eigenvalue: F64) -> F64 {
+  (eigenvalue / (@density / 1000.0)).sqrt() / (pi * @diameter * meters_per_inch)
+}
+
+// Returns the pitch in Hz with this tension all around. An uneven head with the same mean tension
+// is never higher.
+pub fn Membrane.even_pitch(self, tension: F64) -> F64 {
+  @frequency(basis.shapes[0].zero.powi(2) * tension)
+}
+
+// Returns the tension in N/m that gives this pitch when it's the same all around.
+pub fn Membrane.even_tension(self, pitch: F64) -> F64 { (pitch / @even_pitch(1.0)).powi(2) }
