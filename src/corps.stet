@@ -1,0 +1,48 @@
+// The file that the tuner writes, which describes every drum.
+import json { Json }
+import scan
+import unicode
+import ./head { Tensions }
+import ./membrane { GramsPerSquareMeter, Inches, Membrane }
+
+pub data Corps { drums: List<Drum> }
+  where not drums.is_empty(), "the file must list at least one drum",
+    has_distinct_names(drums), "the file must give each drum a different name"
+
+pub type Name = Text where is_name(it), "must be one line of text that isn't blank"
+
+pub data Drum {
+  name: Name,
+  diameter_inches: Inches,
+  grams_per_square_meter: GramsPerSquareMeter,
+  tensions: Tensions,
+}
+
+Corps is Json
+
+pub data BadFile { message: Text }
+
+pub fn read_corps(file: [u8]) -> Corps {
+  text = file.utf8() else fail BadFile { message: "the file isn't UTF-8" }
+  json.decode_strict<Corps>(text, accepts_non_finite: false) catch e {
+    if e.cause is :not_json and e.offset is some(offset) {
+      at = scan.position(text, offset)
+      fail BadFile { message: "the file isn't valid JSON at line {at.line}, column {at.column}" }
+    }
+
+    fail BadFile { message: "{e}" }
+  }
+}
+
+fn is_name(text: Str) -> Bool {
+  not unicode.trim(text).is_empty() and not text.chars.any(char => char.is_unsafe_to_print())
+}
+
+// With two drums of one name, one could be given the other's turns.
+fn has_distinct_names(drums: [Drum]) -> Bool {
+  Set.of(drums.map(drum => unicode.name_key(drum.name))).size == drums.size
+}
+
+pub fn Drum.membrane(self) -> Membrane {
+  Membrane { diameter: @diameter_inches, density: @grams_per_square_meter }
+}
