@@ -1,7 +1,48 @@
-// A head's bolts. Tensions are whole N/m, so that the sums of turns are exact.
+// A head's bolts, and what turning them does. Tensions are whole N/m, so that sums are exact.
 
-// The top of this range is far beyond what any head can take.
+// The ends of these ranges are far beyond what any head can take.
 pub type Tension = Int where 1 <= it <= 1_000_000
+pub type Change = Int where -100_000 <= it <= 100_000
 
 // The tension at each bolt, in order around the rim.
 pub type Tensions = List<Tension> where it.size >= 3, "must list at least 3 bolts"
+
+// What tightening a bolt by one eighth adds to that bolt, to each of its two neighbors, to the next
+// two, and so on. Bolts further away don't change.
+pub type Spread = List<Change> where it.size > 0 and it[0] > 0, "must begin with a number above 0"
+
+pub data Head { tensions: Tensions, limit: Tension, per_eighth: Spread }
+
+pub fn Head.bolt_count(self) -> Size { @tensions.size }
+
+// Returns what tightening the bolt `turned` by one eighth adds to the tension at `bolt`.
+pub fn Head.effect(self, turned: Size, bolt: Size) -> Change {
+  apart = (turned - bolt).abs()
+  @per_eighth.get(min(apart, @bolt_count() - apart)) else 0
+}
+
+// Returns what one eighth on any bolt adds to the mean tension.
+pub fn Head.mean_effect(self) -> F64 {
+  F64(List.filled_by(@bolt_count(), bolt => Int(@effect(0, bolt))).sum()) / F64(@bolt_count())
+}
+
+// Changes `tensions` as a turn of one bolt does. Negative eighths loosen it.
+pub fn Head.apply_turn(self, edit tensions: List<Int>, turned: Size, eighths: Int) {
+  claim tensions.size == (old tensions).size
+  claim every bolt in 0..tensions.size {
+    tensions[bolt] == (old tensions)[bolt] + eighths * @effect(turned, bolt)
+  }
+
+  for bolt in 0..tensions.size { tensions[bolt] += eighths * @effect(turned, bolt) }
+}
+
+// A tension is safe if it's neither slack nor beyond the limit.
+pub fn Head.is_safe(self, tension: Int) -> Bool { 0 < tension <= @limit }
+
+test "a turn reaches both neighbors, across the first bolt too, and the far bolt once" {
+  head = Head { tensions: [9, 9, 9, 9, 9, 9], limit: 99, per_eighth: [50, 20, 0, -3] }
+  var tensions = List.filled(6, 1000)
+  head.apply_turn(edit tensions, 5, 2)
+  expect tensions == [1040, 1000, 994, 1000, 1040, 1100]
+  expect head.mean_effect() == 14.5
+}

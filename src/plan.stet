@@ -1,0 +1,74 @@
+// A sequence of turns that's safe at every step. Only this module can make one or add to it, so the
+// search and the ordering can't break these rules, whatever they propose.
+import ./head { Head }
+
+// Bolts count from 0 here. Negative eighths loosen the bolt.
+pub data Step { bolt: Size, eighths: Int }
+
+pub type Plan {
+  pub readonly head: Head,
+  pub readonly steps: List<Step>,
+  pub readonly totals: List<Int>,    // for each bolt, in eighths
+  pub readonly tensions: List<Int>,  // after the last step
+}
+  claim @totals.size == @head.tensions.size and @tensions.size == @head.tensions.size
+  claim every step in @steps { step.bolt < @totals.size and step.eighths != 0 }
+  // Each bolt's steps add up exactly to its total.
+  claim every bolt in 0..@totals.size { @totals[bolt] == eighths_on(@steps, bolt) }
+  // The tensions that the predictions use are those that the steps lead to.
+  claim every bolt in 0..@tensions.size { @tensions[bolt] == tension_after(@head, @steps, bolt) }
+  // Wherever the tuner stops, no bolt is slack or beyond the limit.
+  claim every done in 0..=@steps.size {
+    every bolt in 0..@head.tensions.size {
+      0 < tension_after(@head, @steps[..done], bolt) <= @head.limit
+    }
+  }
+
+spec fn eighths_on(steps: [Step], bolt: Int) -> Int {
+  steps.sum(step => if step.bolt == bolt { step.eighths } else { 0 })
+}
+
+spec fn tension_after(head: Head, steps: [Step], bolt: Int) -> Int {
+  (head.tensions.get(bolt) else 0) + steps.sum(step => step.eighths * reach(head, step.bolt, bolt))
+}
+
+// What an eighth on one bolt adds to another, by the shorter way around the rim.
+spec fn reach(head: Head, from: Int, to: Int) -> Int {
+  clockwise = if to >= from { to - from } else { to + head.tensions.size - from }
+  other_way = head.tensions.size - clockwise
+  head.per_eighth.get(if clockwise <= other_way { clockwise } else { other_way }) else 0
+}
+
+// Returns a plan with no steps, or none if the head is beyond its limit already.
+pub fn start(head: Head) -> Plan? {
+  claim (result is none) == head.tensions.any(tension => tension > head.limit)
+  claim if result is some(plan) { plan.head == head and plan.steps.is_empty() }
+
+  if head.tensions.any(tension => tension > head.limit) { return none }
+  Plan {
+    head,
+    steps: [],
+    totals: List.filled(head.bolt_count(), 0),
+    tensions: head.tensions.map(tension => Int(tension)),
+  }
+}
+
+// Adds the step if it leaves every bolt safe, and returns whether it did.
+pub fn Plan.try_step(edit self, step: Step) -> Bool {
+  require step.bolt < @totals.size and step.eighths != 0
+  claim result == every bolt in 0..@tensions.size {
+    0 < (old @tensions)[bolt] + step.eighths * reach(@head, step.bolt, bolt) <= @head.limit
+  }
+
+  claim @steps == if result { old @steps + [step] } else { old @steps }
+  claim @head == old @head
+
+  var after = @tensions
+  @head.apply_turn(edit after, step.bolt, step.eighths)
+  if not after.all(tension => @head.is_safe(tension)) { return false }
+
+  @tensions = after
+  @totals[step.bolt] += step.eighths
+  @steps.push(step)
+  true
+}
