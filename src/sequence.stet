@@ -1,0 +1,45 @@
+// Puts each bolt's total into an order of small steps, crossing the head as a drummer would.
+import ./plan { Plan, Step }
+
+// A step is at most a quarter turn, unless that would take more passes than this.
+const quarter_turn = 2
+const usual_passes = 16
+
+// Adds steps to a plan until each bolt has its total. Returns none if it finds no safe order.
+pub fn arrange(take plan: Plan, totals: [Int]) -> Plan? {
+  require totals.size == plan.totals.size
+  claim if result is some(done) { done.totals == totals and done.head == (old plan).head }
+
+  furthest = totals.map(total => total.abs()).max() else panic("a head has bolts")
+  largest_step = max(quarter_turn, furthest.ceil_div(usual_passes))
+  order = cross_order(totals.size)
+  while plan.totals != totals {
+    steps_before = plan.steps.size
+    for bolt in order {
+      remaining = totals[bolt] - plan.totals[bolt]
+      turn_safely(edit plan, bolt, remaining.clamp(-largest_step, largest_step))
+    }
+
+    if plan.steps.size == steps_before { return none }
+  }
+
+  plan
+}
+
+// Makes the turn, or a part of it if all of it isn't safe yet. The rest waits for a later pass,
+// when other bolts may have made room.
+fn turn_safely(edit plan: Plan, bolt: Size, wanted: Int) {
+  claim plan.head == (old plan).head
+
+  var eighths = wanted
+  while eighths != 0 and not plan.try_step(Step { bolt, eighths }) { eighths /= 2 }
+}
+
+// Returns every bolt once, each one across the head from the last or nearly so.
+fn cross_order(count: Size) -> List<Size> {
+  require count > 0
+
+  half = count / 2
+  if count % 2 == 1 { return List.filled_by(count, i => i * half % count) }
+  cross_order(half).flat_map(bolt => [bolt, bolt + half])
+}
