@@ -82,3 +82,20 @@ pub fn Membrane.even_pitch(self, tension: F64) -> F64 {
 
 // Returns the tension in N/m that gives this pitch when it's the same all around.
 pub fn Membrane.even_tension(self, pitch: F64) -> F64 { (pitch / @even_pitch(1.0)).powi(2) }
+
+// Returns two rows of weights, one weight for each bolt. On a nearly even head, the pair's beat is
+// the length of the two weighted sums of the tensions. It's given as the change in mean tension
+// that would move the pitch by as many Hz.
+pub fn Mode.beat_weights(self, bolt_count: Size) -> List<List<F64>> {
+  [cosine, sine] = @shapes() else panic("only a pair can beat")
+  scale = basis.shapes[cosine].zero * basis.shapes[0].zero
+  var aligned = List<F64>(), skewed = List<F64>()
+  for bolt in 0..bolt_count {
+    alone = List.filled_by(bolt_count, other => if other == bolt { 1.0 / scale } else { 0.0 })
+    pull = stress.harmonics(alone, basis.max_order)
+    aligned.push(basis.stiffness(pull, cosine, cosine) - basis.stiffness(pull, sine, sine))
+    skewed.push(2.0 * basis.stiffness(pull, cosine, sine))
+  }
+
+  [aligned, skewed]
+}

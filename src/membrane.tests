@@ -76,3 +76,12 @@ table Uneven | tensions: List<Int> {
 test "uneven heads agree with a plain solver" {
   expect disagreement(each(Uneven.all).tensions) < 0.001
 }
+
+test "the beat weights agree with the full solution, the better the more even the head is" {
+  mode = each(Mode.one_diameter, Mode.two_diameters, Mode.three_diameters)
+  (base, tolerance) = each((40_000, 0.02), (400_000, 0.002))
+  tensions = [10, -10, 4, 0, -15, 12, -5, 4].map(wobble => base + wobble)
+  sums = mode.beat_weights(8).map(row => math.dot(row, tensions.map(tension => F64(tension))))
+  estimate = tenor.even_pitch(F64(base) + sums[0].hypot(sums[1])) - tenor.even_pitch(F64(base))
+  expect (estimate / beat_of(mode, tensions) - 1.0).abs() < tolerance
+}
