@@ -1,0 +1,108 @@
+// Chooses each bolt's total in whole eighths. It rounds the ideal totals in many ways, improves
+// each by small moves until none helps, and keeps the best.
+import random
+import ./cost { Cost }
+import ./head { Head }
+import ./plan { Step }
+
+const starts = 48
+
+// The seed is fixed so that the same drum always gets the same turns.
+const seed = 1
+
+// The mean tension should end within `leeway` of `aim`, and no bolt above `ceiling`.
+pub data Goal { aim: F64, leeway: F64, ceiling: Int }
+
+type Search { head: Head, goal: Goal, cost: Cost, moves: List<List<Step>> }
+
+data Candidate {
+  totals: List<Int>,
+  tensions: List<Int>,
+  breach: Int,  // how far the bolts are above the ceiling or slack, added up
+  miss: F64,    // how far the mean tension is outside its leeway
+  cost: F64,
+}
+
+// Safety comes first, then the pitch, and only then the beats.
+fn Candidate.is_better_than(self, other: Candidate) -> Bool {
+  (@breach, @miss, @cost) < (other.breach, other.miss, other.cost)
+}
+
+// Returns the best totals that it finds, which may fall short of the goal.
+pub fn best_totals(head: Head, goal: Goal) -> List<Int> {
+  search = Search { head, goal, cost: Cost(head, goal.aim), moves: list_moves(head.bolt_count()) }
+  ideal = search.cost.ideal_totals()
+  var best = search.descend(ideal.map(nearest_whole)), rng = random.new(seed)
+  for _ in 1..starts {
+    found = search.descend(ideal.map(total => nearest_whole(total + rng.normal())))
+    if found.is_better_than(best) { best = found }
+  }
+
+  best.totals
+}
+
+fn nearest_whole(total: F64) -> Int {
+  total.round().to_int() else panic("the cost of effort keeps the ideal totals small")
+}
+
+// A move turns one bolt, two bolts or all of them, by an eighth.
+fn list_moves(bolt_count: Size) -> List<List<Step>> {
+  var moves = List<List<Step>>()
+  for eighths in [-1, 1] {
+    moves.push(List.filled_by(bolt_count, bolt => Step { bolt, eighths }))
+    for bolt in 0..bolt_count {
+      step = Step { bolt, eighths }
+      moves.push([step])
+      for other in 0..bolt {
+        for way in [-1, 1] { moves.push([step, Step { bolt: other, eighths: way }]) }
+      }
+    }
+  }
+
+  moves
+}
+
+// Makes moves until none helps. A start that's far from safe takes long strides at first.
+fn Search.descend(self, start: [Int]) -> Candidate {
+  var current = @judge(start)
+  var stride = max(1, current.breach / @head.per_eighth[0])
+  while stride > 0 {
+    var has_moved = false
+    for move in @moves {
+      while @after_move(current, move, stride) is some(next) {
+        current = next
+        has_moved = true
+      }
+    }
+
+    if not has_moved { stride /= 2 }
+  }
+
+  current
+}
+
+// Returns where a move leads, if that's better.
+fn Search.after_move(self, current: Candidate, move: [Step], stride: Int) -> Candidate? {
+  var totals = current.totals, tensions = current.tensions
+  for step in move {
+    totals[step.bolt] += step.eighths * stride
+    @head.apply_turn(edit tensions, step.bolt, step.eighths * stride)
+  }
+
+  next = @candidate(totals, tensions)
+  if next.is_better_than(current) { next } else { none }
+}
+
+fn Search.judge(self, totals: [Int]) -> Candidate {
+  var tensions = @head.tensions.map(tension => Int(tension))
+  for bolt, total in totals { @head.apply_turn(edit tensions, bolt, total) }
+  @candidate(totals, tensions)
+}
+
+fn Search.candidate(self, take totals: List<Int>, take tensions: List<Int>) -> Candidate {
+  breach = tensions.sum(tension => max(0, tension - @goal.ceiling) + max(0, 1 - tension))
+  mean = F64(tensions.sum()) / F64(tensions.size)
+  miss = max(0.0, (mean - @goal.aim).abs() - @goal.leeway)
+  cost = @cost.of_totals(totals)
+  Candidate { totals, tensions, breach, miss, cost }
+}
