@@ -12,7 +12,18 @@ pub fn arrange(take plan: Plan, totals: [Int]) -> Plan? {
 
   furthest = totals.map(total => total.abs()).max() else panic("a head has bolts")
   largest_step = max(quarter_turn, furthest.ceil_div(usual_passes))
-  order = cross_order(totals.size)
+
+  // Near the limit, crossing the head can use up the room that the tightest bolts need to come
+  // down.
+  crossing = cross_order(totals.size)
+  tightest_first = crossing.sorted_by(bolt => -plan.tensions[bolt])
+  in_passes(plan, totals, crossing, largest_step)
+    else in_passes(plan, totals, tightest_first, largest_step / 2)
+}
+
+fn in_passes(take plan: Plan, totals: [Int], order: [Size], largest_step: Int) -> Plan? {
+  claim if result is some(done) { done.totals == totals and done.head == (old plan).head }
+
   while plan.totals != totals {
     steps_before = plan.steps.size
     for bolt in order {

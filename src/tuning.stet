@@ -1,0 +1,94 @@
+// Brings one drum to a pitch, or says why it can't.
+import ./head { Head }
+import ./membrane { Membrane, Sound }
+import ./pitch { cents_above }
+import ./plan { Plan }
+import ./search { Goal }
+import ./sequence
+
+// A drum is on pitch within this many cents, or within what one eighth does if that's more.
+const fine_cents = 3.0
+
+// However coarse its bolts are, a drum that's further off than this is on another note.
+const coarse_cents = 50.0
+
+// The search aims inside the tolerance, since it only estimates the pitch.
+const leeway_share = 0.9
+
+const max_attempts = 8
+
+pub data Tuning { plan: Plan, sound: Sound }
+
+pub type Refusal =
+  | already_beyond_limit
+  | needs_more_than_limit
+  | out_of_reach(nearest: F64?)  // the nearest pitch that safe steps were found for
+
+pub type Outcome = tuned(Tuning) | refused(Refusal)
+
+pub fn tune(head: Head, membrane: Membrane, target: F64) -> Outcome {
+  claim (result is :refused(:already_beyond_limit)) == head.tensions.any(now => now > head.limit)
+  claim if target > membrane.even_pitch(F64(head.limit)) { result is :refused(_) }
+  claim if result is :tuned(tuning) {
+    tuning.is_for(head, membrane) and is_on_pitch(head, membrane, tuning.sound.pitch(), target)
+  }
+
+  unturned = plan.start(head) else return :refused(:already_beyond_limit)
+  if target > highest_pitch(head, membrane) { return :refused(:needs_more_than_limit) }
+  tuning = nearest_tuning(unturned, membrane, target) else return :refused(:out_of_reach(none))
+  reached = tuning.sound.pitch()
+  if not is_on_pitch(head, membrane, reached, target) { return :refused(:out_of_reach(reached)) }
+  :tuned(tuning)
+}
+
+// The plan starts from this head, and the sound is that of the tensions that it ends with.
+pub spec fn Tuning.is_for(self, head: Head, membrane: Membrane) -> Bool {
+  @plan.head == head and membrane.sound(@plan.tensions) is some(sound) and identical(sound, @sound)
+}
+
+// No tensions within the limit give a higher pitch than the limit all around.
+pub fn highest_pitch(head: Head, membrane: Membrane) -> F64 { membrane.even_pitch(F64(head.limit)) }
+
+fn tolerance_in_cents(head: Head, membrane: Membrane, target: F64) -> F64 {
+  one_eighth_sharp = membrane.even_pitch(membrane.even_tension(target) + head.mean_effect())
+  min(max(fine_cents, cents_above(one_eighth_sharp, target)), coarse_cents)
+}
+
+pub fn is_on_pitch(head: Head, membrane: Membrane, reached: F64, target: F64) -> Bool {
+  cents_above(reached, target).abs() <= tolerance_in_cents(head, membrane, target)
+}
+
+// Searches until it has safe steps whose full solution is on pitch, or else returns the nearest.
+fn nearest_tuning(unturned: Plan, membrane: Membrane, target: F64) -> Tuning? {
+  claim if result is some(tuning) { tuning.is_for(unturned.head, membrane) }
+
+  head = unturned.head
+  needed = membrane.even_tension(target)
+  flattest = target * (-leeway_share * tolerance_in_cents(head, membrane, target) / 1200.0).exp2()
+  leeway = needed - membrane.even_tension(flattest)
+  var goal = Goal { aim: needed, leeway, ceiling: head.limit }, nearest: Tuning? = none
+  for _ in 0..max_attempts {
+    invariant if nearest is some(tuning) { tuning.is_for(head, membrane) }
+
+    steps = sequence.arrange(copy unturned, search.best_totals(head, goal)) else {
+      // Where a turn pulls other bolts the opposite way, the last steps need room below the limit.
+      goal.ceiling -= head.largest_backlash()
+      continue
+    }
+
+    sound = membrane.sound(steps.tensions) else break
+    if nearest is some(best) and not is_nearer(sound, best.sound, target) { break }
+    nearest = Tuning { plan: steps, sound }
+    if is_on_pitch(head, membrane, sound.pitch(), target) { break }
+
+    // Unevenness that the turns can't remove flattens the pitch, so aim higher by as much.
+    mean = F64(steps.tensions.sum()) / F64(head.bolt_count())
+    goal.aim = needed * mean / membrane.even_tension(sound.pitch())
+  }
+
+  nearest
+}
+
+fn is_nearer(sound: Sound, other: Sound, target: F64) -> Bool {
+  cents_above(sound.pitch(), target).abs() < cents_above(other.pitch(), target).abs()
+}

@@ -1,0 +1,85 @@
+import random
+
+const tenor = Membrane { diameter: 16.0, density: 300.0 }
+
+const uneven = Head {
+  tensions: [3900, 3650, 3500, 3720, 3950, 3600, 3480, 3700],
+  limit: 6000,
+  per_eighth: [60, 20, 4],
+}
+
+fn tuned(head: Head, target: F64) -> Tuning {
+  :tuned(tuning) = tune(head, tenor, target) else panic("the pitch was refused")
+  tuning
+}
+
+test "an uneven tenor comes up or down to its note, and its beats all but go" {
+  target = each(174.61, 220.0, 261.63)
+  before = tenor.sound(uneven.tensions) else panic("the head is taut")
+  expect before.tones[1].beat() > 8.0
+
+  sound = tuned(uneven, target).sound
+  expect cents_above(sound.pitch(), target).abs() < 3.0
+  expect sound.tones.all(tone => tone.beat() < 0.7)
+}
+
+test "a drum that's in tune is left alone" {
+  expect tuned(Head { ..uneven, tensions: List.filled(8, 4093) }, 220.0).plan.steps.is_empty()
+}
+
+test "the pitch of the limit itself is allowed, and anything higher is refused" {
+  even = Head { tensions: List.filled(8, 4000), limit: 4216, per_eighth: [60, 20, 4] }
+  highest = tenor.even_pitch(4216.0)
+  expect tuned(even, highest).plan.tensions == [4216; 8]
+  expect tune(even, tenor, highest + 0.001) is :refused(:needs_more_than_limit)
+}
+
+test "a pitch is refused if the whole eighths that reach it would pass the limit" {
+  // Every turn moves all three bolts alike, so the tight one meets the limit first.
+  stiff = Head { tensions: [4000, 3800, 3800], limit: 4100, per_eighth: [10, 10] }
+  outcome = tune(stiff, tenor, tenor.even_pitch(4080.0))
+  expect outcome is :refused(:out_of_reach(some(nearest)))
+    and cents_above(nearest, tenor.even_pitch(3966.7)).abs() < 1.0
+}
+
+test "a pitch is refused if one eighth jumps right over it" {
+  coarse = Head { tensions: [4000, 4000, 4000], limit: 9000, per_eighth: [1000, 1000] }
+  expect tune(coarse, tenor, tenor.even_pitch(4500.0)) is :refused(:out_of_reach(_))
+}
+
+test "a head that's beyond its limit is refused" {
+  expect tune(Head { ..uneven, limit: 3949 }, tenor, 200.0) is :refused(:already_beyond_limit)
+}
+
+test "a head that's slack in part can still be tuned" {
+  lopsided = Head { ..uneven, tensions: [4000, 4000, 4000, 4000, 200, 200, 200, 200] }
+  expect cents_above(tuned(lopsided, 220.0).sound.pitch(), 220.0).abs() < 3.0
+}
+
+test "the pitch is right even if the turns can't even the head out" {
+  stiff = Head { tensions: [4800, 4400, 3500, 3300, 4000], limit: 9000, per_eighth: [5, 5, 5] }
+  expect cents_above(tuned(stiff, 230.0).sound.pitch(), 230.0).abs() < 3.0
+}
+
+test "a pitch with a turn's room below the limit is never refused, even from right at the limit" {
+  var rng = random.new(each(0..200))
+  count = rng.between(6, 12)
+  head = Head {
+    tensions: List.filled_by(count, _ => rng.between(4400, 5000)),
+    limit: 5000,
+    per_eighth: [60, rng.below(30), rng.below(8), -rng.below(12)],
+  }
+
+  target = tenor.even_pitch(F64(rng.between(4000, 4940)))
+  expect tune(head, tenor, target) is :tuned(_)
+}
+
+test "a head that rocks, with every bolt near the limit, comes down" {
+  tight = Head {
+    tensions: [4960, 4958, 4989, 4988, 4974, 4951, 4982, 4987],
+    limit: 5000,
+    per_eighth: [60, 0, 1, -11],
+  }
+
+  expect tune(tight, tenor, tenor.even_pitch(4783.0)) is :tuned(_)
+}
