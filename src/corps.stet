@@ -2,10 +2,11 @@
 import json { Json }
 import scan
 import unicode
-import ./head { Tensions }
+import ./head { Head, Spread, Tension, Tensions }
 import ./membrane { GramsPerSquareMeter, Inches, Membrane }
+import ./pitch { Hertz, Pitch }
 
-pub data Corps { drums: List<Drum> }
+pub data Corps { a4_hz: Hertz = 440.0, drums: List<Drum> }
   where not drums.is_empty(), "the file must list at least one drum",
     has_distinct_names(drums), "the file must give each drum a different name"
 
@@ -15,8 +16,13 @@ pub data Drum {
   name: Name,
   diameter_inches: Inches,
   grams_per_square_meter: GramsPerSquareMeter,
+  limit: Tension,
   tensions: Tensions,
+  per_eighth: Spread,
+  pitch: Pitch,
 }
+  where per_eighth.size <= tensions.size / 2 + 1, "per_eighth goes further than the opposite bolt",
+    tightens(Head { tensions, limit, per_eighth }), "per_eighth must raise the mean tension"
 
 Corps is Json
 
@@ -41,6 +47,12 @@ fn is_name(text: Str) -> Bool {
 // With two drums of one name, one could be given the other's turns.
 fn has_distinct_names(drums: [Drum]) -> Bool {
   Set.of(drums.map(drum => unicode.name_key(drum.name))).size == drums.size
+}
+
+fn tightens(head: Head) -> Bool { head.mean_effect() > 0.0 }
+
+pub fn Drum.head(self) -> Head {
+  Head { tensions: @tensions, limit: @limit, per_eighth: @per_eighth }
 }
 
 pub fn Drum.membrane(self) -> Membrane {

@@ -6,6 +6,7 @@ import cli
 import io
 import system
 import ./corps
+import ./matching
 import ./report
 
 // Works out the key turns that bring a corps's drums to matching pitches.
@@ -15,6 +16,7 @@ data Options {
 
 Options is cli.Cli { file as "FILE" }
 
+const exit_refused: u8 = 1
 const exit_bad_input: u8 = 2
 const exit_output_lost: u8 = 3
 
@@ -29,9 +31,10 @@ fn main() -> u8 {
   options = cli.read<Options>("drumhead") catch e { return cli.report(e) }
   input = read_input(options.file) catch e { return report_error(exit_bad_input, "{e}") }
   band = corps.read_corps(input) catch e { return report_error(exit_bad_input, e.message) }
-  io.with_stdout(print => print(report.describe_corps(band))) catch e {
+  verdicts = matching.tune_corps(band)
+  io.with_stdout(print => print(report.describe_corps(verdicts))) catch e {
     return report_error(exit_output_lost, "the output is incomplete: {e.text()}")
   }
 
-  0
+  if verdicts.any(verdict => verdict.outcome is :refused(_)) { exit_refused } else { 0 }
 }

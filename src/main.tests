@@ -2,8 +2,8 @@
 import server/scenarios { CommandResult, run_command, start_command }
 
 const tenor = """
-  \{"name": "Tenor", "diameter_inches": 16, "grams_per_square_meter": 300,
-   "tensions": [4100, 4000, 3900, 4000, 4100, 4000, 3900, 4000]}
+  \{"name": "Tenor", "pitch": "A3", "diameter_inches": 16, "grams_per_square_meter": 300,
+   "limit": 6000, "per_eighth": [60, 20], "tensions": [4050, 3900, 3800, 3950, 4050, 3900]}
   """
 
 fn corps_of(drums: [Str]) -> Text { "\{\"drums\": [{drums.join(", ")}]}" }
@@ -13,21 +13,87 @@ fn with_tool(scene: fn()) {
   scenarios.run(main, autostart: false, files: [("corps.json", corps_of([tenor]))], scene)
 }
 
-test "prints a drum's tones" with scenarios {
+test "prints a drum's steps, totals and tones" with scenarios {
   with_tool(() => {
     expected = """
-      == Tenor ==
+      == Tenor: A3, 220.00 Hz ==
 
-      Mode   Hz now           Beats/s
-      (0,1)  217.50                 -
-      (1,1)  344.78 & 348.29     3.51
-      (2,1)  464.15 & 464.47     0.32
-      (0,2)  499.54                 -
-      (3,1)  576.78 & 577.00     0.22
+      Step  Bolt  Turn
+         1     1  loosen  1/8
+         2     4  tighten 1/8
+         3     2  tighten 2/8
+         4     5  loosen  1/8
+         5     3  tighten 2/8
+         6     6  tighten 2/8
+         7     3  tighten 2/8
+         8     6  tighten 2/8
+
+      Bolt  Total        N/m now  N/m after
+         1  loosen  1/8     4050       4110
+         2  tighten 2/8     3900       4080
+         3  tighten 4/8     3800       4100
+         4  tighten 1/8     3950       4070
+         5  loosen  1/8     4050       4090
+         6  tighten 4/8     3900       4100
+
+      Mode   Hz now           Beats/s  Hz after         Beats/s
+      (0,1)  215.89                 -  219.97                 -
+      (1,1)  342.60 & 345.34     2.74  350.36 & 350.62     0.26
+      (2,1)  460.59 & 461.22     0.63  469.74 & 469.78     0.04
+      (0,2)  495.73                 -  504.93                 -
+      (3,1)  572.59 & 572.64     0.05  583.60 & 583.60     0.00
+
+      == Summary ==
+
+      Drum   Target Hz  Hz after  Cents off  Worst beat/s  Steps
+      Tenor     220.00    219.97       -0.2          0.26      8
 
       """
     expect run_command("corps.json") == CommandResult { stdout: expected }
     expect run_command("", input: corps_of([tenor])) == CommandResult { stdout: expected }
+  })
+}
+
+fn expect_refused(drum: Str, explanation: Str) {
+  result = run_command("", input: corps_of([drum.replace("Tenor", "Other"), tenor]))
+  (refused, some(rest)) = result.stdout.cut_text("== Tenor") else panic("both drums are printed")
+  expect result.exit_code == 1 and result.stderr == ""
+  expect refused.contains("Refused: {explanation}\n") and not refused.contains("/8")
+  expect rest.contains("tighten 4/8") and rest.contains("refused")
+}
+
+test "a refused drum gets a reason and no turns, and the others still get theirs" with scenarios {
+  with_tool(() => {
+    expect_refused(
+      tenor.replace(`"A3"`, "300"),
+      "this pitch needs 7611 N/m, which is beyond the limit of 6000 N/m.\n"
+        + "With every bolt at the limit, the head would sound 266.38 Hz.",
+    )
+    expect_refused(
+      tenor.replace("6000", "4000"),
+      "bolt 1 is at 4050 N/m, which is beyond the limit of 4000 N/m.\n"
+        + "Slacken the head, and measure it again.",
+    )
+    expect_refused(
+      tenor.replace("6000", "4095"),
+      "no way was found to reach this pitch in whole eighths, with the head taut\n"
+        + "and every bolt within the limit of 4095 N/m. The nearest was 219.07 Hz.",
+    )
+  })
+}
+
+test "a head that's slack in part has tones only after its turns" with scenarios {
+  with_tool(() => {
+    result = run_command("", input: corps_of([tenor.replace("4050, 3900, 3800", "100, 100, 100")]))
+    expect result.exit_code == 0 and result.stdout.contains("part of it is slack")
+    expect result.stdout.contains("Mode   Hz after")
+  })
+}
+
+test "notes follow the band's reference" with scenarios {
+  with_tool(() => {
+    output = run_command("", input: "\{\"a4_hz\": 480, \"drums\": [{tenor}]}").stdout
+    expect output.starts_with("== Tenor: A3, 240.00 Hz ==")
   })
 }
 
@@ -48,10 +114,10 @@ test "a mistake in the file is named, and nothing is printed" with scenarios {
       "the file must give each drum a different name",
     )
     expect_rejected_edit("16", "0", `"drums[0].diameter_inches": must be 1.0 to 1000.0`)
-    expect_rejected_edit("[4100", "[0", `"drums[0].tensions[0]": must be 1 to 1000000`)
+    expect_rejected_edit("[4050", "[0", `"drums[0].tensions[0]": must be 1 to 1000000`)
     expect_rejected_edit(
-      "4100, 4000, 3900, 4000, 4100, 4000, ",
-      "",
+      ", 3800, 3950, 4050, 3900]",
+      "]",
       `"drums[0].tensions": must list at least 3 bolts`,
     )
     expect_rejected_edit(
@@ -64,7 +130,14 @@ test "a mistake in the file is named, and nothing is printed" with scenarios {
       "tension",
       `"drums[0]": line 2: tension isn't allowed here. Did you mean tensions?`,
     )
-    expect_rejected_edit("]", "", "the file isn't valid JSON at line 2, column 61")
+    expect_rejected_edit("6000,", "6000", "the file isn't valid JSON at line 2, column 16")
+    expect_rejected_edit("[60", "[0", `"drums[0].per_eighth": must begin with a number above 0`)
+    expect_rejected_edit("20]", "-30]", `"drums[0]": per_eighth must raise the mean tension`)
+    expect_rejected_edit(
+      "20]",
+      "20, 5, 2, 1]",
+      `"drums[0]": per_eighth goes further than the opposite bolt`,
+    )
   })
 }
 

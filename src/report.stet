@@ -1,17 +1,100 @@
-// The text that the command prints.
+// The text that the command prints. Bolts count from 1 here.
 import unicode
-import ./corps { Corps, Drum }
+import ./corps { Drum }
+import ./matching { Verdict }
 import ./membrane { Mode, Sound }
+import ./pitch { cents_above }
+import ./plan { Plan }
+import ./tuning { Refusal, Tuning }
 
-pub fn describe_corps(corps: Corps) -> Text { corps.drums.map(describe_drum).join("\n") }
+pub fn describe_corps(verdicts: [Verdict]) -> Text {
+  (verdicts.flat_map(describe_drum) + ["== Summary ==\n", summary_table(verdicts)]).join("\n")
+}
 
-fn describe_drum(drum: Drum) -> Text {
-  heading = "== {drum.name} ==\n\n"
-  sound = drum.membrane().sound(drum.tensions)
-    else return heading
-      + "The head is so uneven that part of it is slack, so it has no clear tones now.\n"
+// Returns paragraphs, each of which ends with a line break.
+fn describe_drum(verdict: Verdict) -> List<Text> {
+  drum = verdict.drum
+  var paragraphs: List<Text> = ["== {drum.name}: {describe_target(verdict)} ==\n"]
+  var sounds = List<(Str, Sound)>()
+  if drum.membrane().sound(drum.tensions) is some(now) {
+    sounds.push(("now", now))
+  } else {
+    paragraphs.push(
+      "The head is so uneven that part of it is slack, so it has no clear tones now.\n"
+    )
+  }
 
-  heading + tone_table([("now", sound)])
+  match verdict.outcome {
+    :refused(refusal) => paragraphs.push("Refused: {explain(refusal, drum, verdict.target)}\n")
+    :tuned(tuning) => {
+      paragraphs.append(describe_plan(tuning.plan))
+      sounds.push(("after", tuning.sound))
+    }
+  }
+
+  if not sounds.is_empty() { paragraphs.push(tone_table(sounds)) }
+  paragraphs
+}
+
+fn describe_target(verdict: Verdict) -> Text {
+  frequency = "{hertz(verdict.target)} Hz"
+  if verdict.drum.pitch is :note(name, _) { "{name}, {frequency}" } else { frequency }
+}
+
+fn explain(refusal: Refusal, drum: Drum, target: F64) -> Text {
+  limit = "the limit of {drum.limit} N/m"
+  match refusal {
+    :already_beyond_limit => {
+      bolt = drum.tensions.find_max_by(tension => tension) else panic("a head has bolts")
+      "bolt {bolt + 1} is at {drum.tensions[bolt]} N/m, which is beyond {limit}.\n"
+        + "Slacken the head, and measure it again."
+    }
+    :needs_more_than_limit => {
+      needed = drum.membrane().even_tension(target).ceil()
+      highest = tuning.highest_pitch(drum.head(), drum.membrane())
+      "this pitch needs {needed.to_fixed(0)} N/m, which is beyond {limit}.\n"
+        + "With every bolt at the limit, the head would sound {hertz(highest)} Hz."
+    }
+    :out_of_reach(nearest) => {
+      reason = "no way was found to reach this pitch in whole eighths, with the head taut\n"
+        + "and every bolt within {limit}."
+      if nearest is some(near) { "{reason} The nearest was {hertz(near)} Hz." } else { reason }
+    }
+  }
+}
+
+fn describe_plan(plan: Plan) -> List<Text> {
+  if plan.steps.is_empty() { return ["No turns are needed.\n"] }
+  [step_table(plan), bolt_table(plan)]
+}
+
+fn step_table(plan: Plan) -> Text {
+  var rows: List<List<Text>> = [["Step", "Bolt", "Turn"]]
+  for i, step in plan.steps {
+    rows.push(["{i + 1}", "{step.bolt + 1}", turn(step.eighths)])
+  }
+
+  unicode.format_table(rows, [:right, :right, :left])
+}
+
+fn bolt_table(plan: Plan) -> Text {
+  var rows: List<List<Text>> = [["Bolt", "Total", "N/m now", "N/m after"]]
+  for bolt, total in plan.totals {
+    rows.push(["{bolt + 1}", turn(total), "{plan.head.tensions[bolt]}", "{plan.tensions[bolt]}"])
+  }
+
+  unicode.format_table(rows, [:right, :left, :right, :right])
+}
+
+// Eighths aren't reduced, so that steps can be added up by eye.
+fn turn(eighths: Int) -> Text {
+  if eighths > 0 {
+    "tighten {eighths}/8"
+  } else if eighths < 0 {
+    "loosen  {-eighths}/8"
+  } else {
+    "leave"
+  }
 }
 
 // Has two columns for each sound, which are its tones and their beats.
@@ -37,6 +120,39 @@ fn tone_table(sounds: [(Str, Sound)]) -> Text {
   }
 
   unicode.format_table(rows, [:left, :left, :right, :left, :right])
+}
+
+fn summary_table(verdicts: [Verdict]) -> Text {
+  var rows: List<List<Text>> = [
+    ["Drum", "Target Hz", "Hz after", "Cents off", "Worst beat/s", "Steps"],
+  ]
+  for verdict in verdicts {
+    var row: List<Text> = [Text(verdict.drum.name), hertz(verdict.target)]
+    row.append(match verdict.outcome {
+      :tuned(tuning) => summarize(tuning, verdict.target)
+      :refused(_) => ["refused"]
+    })
+
+    rows.push(row)
+  }
+
+  unicode.format_table(rows, [:left, :right, :right, :right, :right, :right])
+}
+
+fn summarize(tuning: Tuning, target: F64) -> List<Text> {
+  reached = tuning.sound.pitch()
+  worst = tuning.sound.tones.max_by(tone => tone.beat()) else panic("a sound has tones")
+  [
+    hertz(reached),
+    cents(cents_above(reached, target)),
+    hertz(worst.beat()),
+    "{tuning.plan.steps.size}",
+  ]
+}
+
+fn cents(amount: F64) -> Text {
+  size = amount.abs().to_fixed(1)
+  if size == "0.0" { size } else if amount > 0.0 { "+{size}" } else { "-{size}" }
 }
 
 fn hertz(frequency: F64) -> Text { frequency.to_fixed(2) }

@@ -20,10 +20,12 @@ expect_text() {
 
 cat > corps.json <<'END'
 {"drums": [{"name": "Tenor", "diameter_inches": 16, "grams_per_square_meter": 300,
+            "pitch": "A3", "limit": 6000, "per_eighth": [60, 20],
             "tensions": [4000, 4000, 4000, 4000]}]}
 END
 expect_exit 0 "$PROGRAM" corps.json
 expect_text out '217.50'
+expect_text out 'tighten 1/8'
 
 expect_exit 2 "$PROGRAM" missing
 expect_text err 'no such file or folder'
