@@ -6,22 +6,28 @@ import ./head { Head, Spread, Tension, Tensions }
 import ./membrane { GramsPerSquareMeter, Inches, Membrane }
 import ./pitch { Hertz, Pitch }
 
-pub data Corps { a4_hz: Hertz = 440.0, drums: List<Drum> }
+// Without a `snare_pitch`, the snares meet near where they are.
+pub data Corps { a4_hz: Hertz = 440.0, snare_pitch: Pitch?, drums: List<Drum> }
   where not drums.is_empty(), "the file must list at least one drum",
     has_distinct_names(drums), "the file must give each drum a different name"
 
 pub type Name = Text where is_name(it), "must be one line of text that isn't blank"
 
+pub type Kind = snare | tenor
+
 pub data Drum {
   name: Name,
+  kind: Kind,
   diameter_inches: Inches,
   grams_per_square_meter: GramsPerSquareMeter,
   limit: Tension,
   tensions: Tensions,
   per_eighth: Spread,
-  pitch: Pitch,
+  pitch: Pitch?,
 }
-  where per_eighth.size <= tensions.size / 2 + 1, "per_eighth goes further than the opposite bolt",
+  where kind is :snare or pitch is not none, "a tenor needs a pitch",
+    kind is :tenor or pitch is none, "snares share one pitch, so set snare_pitch instead",
+    per_eighth.size <= tensions.size / 2 + 1, "per_eighth goes further than the opposite bolt",
     tightens(Head { tensions, limit, per_eighth }), "per_eighth must raise the mean tension"
 
 Corps is Json

@@ -15,6 +15,10 @@ pub data Head { tensions: Tensions, limit: Tension, per_eighth: Spread }
 
 pub fn Head.bolt_count(self) -> Size { @tensions.size }
 
+pub fn Head.is_beyond_limit(self) -> Bool { @tensions.any(tension => tension > @limit) }
+
+pub fn mean_tension(tensions: [Int]) -> F64 { F64(tensions.sum()) / F64(tensions.size) }
+
 // Returns what tightening the bolt `turned` by one eighth adds to the tension at `bolt`.
 pub fn Head.effect(self, turned: Size, bolt: Size) -> Change {
   apart = (turned - bolt).abs()

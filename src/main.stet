@@ -31,10 +31,10 @@ fn main() -> u8 {
   options = cli.read<Options>("drumhead") catch e { return cli.report(e) }
   input = read_input(options.file) catch e { return report_error(exit_bad_input, "{e}") }
   band = corps.read_corps(input) catch e { return report_error(exit_bad_input, e.message) }
-  verdicts = matching.tune_corps(band)
-  io.with_stdout(print => print(report.describe_corps(verdicts))) catch e {
+  results = matching.tune_corps(band)
+  io.with_stdout(print => print(report.describe_corps(results))) catch e {
     return report_error(exit_output_lost, "the output is incomplete: {e.text()}")
   }
 
-  if verdicts.any(verdict => verdict.outcome is :refused(_)) { exit_refused } else { 0 }
+  if results.has_refusal() { exit_refused } else { 0 }
 }

@@ -2,8 +2,9 @@
 import server/scenarios { CommandResult, run_command, start_command }
 
 const tenor = """
-  \{"name": "Tenor", "pitch": "A3", "diameter_inches": 16, "grams_per_square_meter": 300,
-   "limit": 6000, "per_eighth": [60, 20], "tensions": [4050, 3900, 3800, 3950, 4050, 3900]}
+  \{"name": "Tenor", "kind": "tenor", "pitch": "A3", "diameter_inches": 16,
+   "grams_per_square_meter": 300, "limit": 6000,
+   "per_eighth": [60, 20], "tensions": [4050, 3900, 3800, 3950, 4050, 3900]}
   """
 
 fn corps_of(drums: [Str]) -> Text { "\{\"drums\": [{drums.join(", ")}]}" }
@@ -97,6 +98,26 @@ test "notes follow the band's reference" with scenarios {
   })
 }
 
+test "the summary says how well the snares match, and which one held them down" with scenarios {
+  with_tool(() => {
+    snare = tenor.replace(`"tenor", "pitch": "A3"`, `"snare"`)
+    weak = snare.replace("Tenor", "Weak").replace("6000", "4050")
+    high = snare.replace("Tenor", "High").replace("300", "250")
+    result = run_command("", input: corps_of([weak, high]))
+    expect result.exit_code == 0
+    expect result.stdout.cut_text("== Summary ==\n\n").1 == """
+      Drum  Target Hz  Hz after  Cents off  Worst beat/s  Steps
+      Weak     218.17    218.17        0.0          0.17      8
+      High     218.17    218.31       +1.1          0.31     19
+
+      The snares' pitch was lowered so that Weak can reach it.
+
+      The highest and lowest tuned snares beat 0.13 times a second.
+
+      """
+  })
+}
+
 fn expect_rejected(input: Str, message: Str) {
   expect run_command("", input: input)
     == CommandResult { exit_code: 2, stderr: "drumhead: {message}\n" }
@@ -128,9 +149,15 @@ test "a mistake in the file is named, and nothing is printed" with scenarios {
     expect_rejected_edit(
       "tensions",
       "tension",
-      `"drums[0]": line 2: tension isn't allowed here. Did you mean tensions?`,
+      `"drums[0]": line 3: tension isn't allowed here. Did you mean tensions?`,
     )
-    expect_rejected_edit("6000,", "6000", "the file isn't valid JSON at line 2, column 16")
+    expect_rejected_edit("6000,", "6000", "the file isn't valid JSON at line 3, column 2")
+    expect_rejected_edit(`"pitch": "A3",`, "", `"drums[0]": a tenor needs a pitch`)
+    expect_rejected_edit(
+      `"tenor"`,
+      `"snare"`,
+      `"drums[0]": snares share one pitch, so set snare_pitch instead`,
+    )
     expect_rejected_edit("[60", "[0", `"drums[0].per_eighth": must begin with a number above 0`)
     expect_rejected_edit("20]", "-30]", `"drums[0]": per_eighth must raise the mean tension`)
     expect_rejected_edit(

@@ -1,15 +1,85 @@
-// Gives each drum of a corps its target, and tunes it.
-import ./corps { Corps, Drum }
+// Gives each drum of a corps its target, and tunes it. The snares all share one target.
+import ./corps { Corps, Drum, Name }
+import ./head
 import ./tuning { Outcome }
 
-// `target` is in Hz.
-pub data Verdict { drum: Drum, target: F64, outcome: Outcome }
+const max_lowerings = 8
 
-// Returns a verdict for each drum, in the order of the file.
-pub fn tune_corps(corps: Corps) -> List<Verdict> {
-  corps.drums.map(drum => tune_drum(drum, drum.pitch.frequency(corps.a4_hz)))
+// `target` is in Hz, and `note` is its name if it was given as one.
+pub data Verdict { drum: Drum, target: F64, note: Text?, outcome: Outcome }
+
+pub data Results { verdicts: List<Verdict>, snares_lowered_for: Name? }
+
+pub fn Results.has_refusal(self) -> Bool {
+  @verdicts.any(verdict => verdict.outcome is :refused(_))
 }
 
-fn tune_drum(drum: Drum, target: F64) -> Verdict {
-  Verdict { drum, target, outcome: tuning.tune(drum.head(), drum.membrane(), target) }
+// A pitch for all the snares, and the one that kept it from being higher.
+data Meeting { pitch: F64, lowered_for: Name? = none }
+
+pub fn tune_corps(corps: Corps) -> Results {
+  // Each drum is tuned to its target, whatever happens to the others.
+  claim result.verdicts.size == corps.drums.size
+  claim every i, verdict in result.verdicts {
+    identical(verdict.drum, corps.drums[i])
+      and identical(verdict.outcome, tune_drum(corps.drums[i], verdict.target))
+  }
+
+  claim every a in result.verdicts, b in result.verdicts {
+    if a.drum.kind is :snare and b.drum.kind is :snare { identical(a.target, b.target) }
+  }
+
+  meeting = if corps.snare_pitch is some(pitch) {
+    Meeting { pitch: pitch.frequency(corps.a4_hz) }
+  } else {
+    choose_meeting(corps.drums.filter(drum => drum.kind is :snare))
+  }
+
+  verdicts = corps.drums.map(drum => {
+    target = drum.pitch?.frequency(corps.a4_hz)
+      else (meeting else panic("a drum with no pitch is a snare")).pitch
+    note = (drum.pitch else corps.snare_pitch)?.note_name()
+    Verdict { drum, target, note, outcome: tune_drum(drum, target) }
+  })
+
+  Results { verdicts, snares_lowered_for: meeting?.lowered_for }
+}
+
+fn tune_drum(drum: Drum, target: F64) -> Outcome {
+  tuning.tune(drum.head(), drum.membrane(), target)
+}
+
+// Returns the snares' median pitch, lowered until all can reach it, or none if there are no snares.
+fn choose_meeting(snares: [Drum]) -> Meeting? {
+  // One that's beyond its limit will be refused at any pitch, so it has no say.
+  tunable = snares.filter(snare => not snare.head().is_beyond_limit())
+  if tunable.is_empty() { return Meeting { pitch: try median_pitch(snares) } }
+
+  var meeting = Meeting { pitch: try median_pitch(tunable) }
+  for _ in 0..max_lowerings {
+    lower = tunable.filter_map(snare => lower_meeting(snare, meeting.pitch))
+    meeting = lower.min_by(option => option.pitch) else break
+  }
+
+  meeting
+}
+
+// A median isn't dragged down by one fresh, loose head, as a mean would be.
+fn median_pitch(snares: [Drum]) -> F64? {
+  if snares.is_empty() { return none }
+  pitches = snares
+    .map(snare => snare.membrane().even_pitch(head.mean_tension(snare.tensions)))
+    .sorted_by(pitch => pitch)
+  (pitches[(pitches.size - 1) / 2] + pitches[pitches.size / 2]) / 2.0
+}
+
+// If this snare can't come up to a pitch, returns a lower one to try.
+fn lower_meeting(snare: Drum, pitch: F64) -> Meeting? {
+  lower = match tune_drum(snare, pitch) {
+    :refused(:needs_more_than_limit) => tuning.highest_pitch(snare.head(), snare.membrane())
+    :refused(:out_of_reach(some(nearest))) if nearest < pitch => nearest
+    else => return none
+  }
+
+  Meeting { pitch: lower, lowered_for: snare.name }
 }

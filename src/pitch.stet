@@ -55,6 +55,10 @@ pub fn Pitch.frequency(self, a4: Hertz) -> F64 {
   }
 }
 
+pub fn Pitch.note_name(self) -> Text? {
+  if self is :note(name, _) { name } else { none }
+}
+
 // Returns how sharp a frequency is, in hundredths of a semitone.
 pub fn cents_above(frequency: F64, reference: F64) -> F64 {
   1200.0 * (frequency / reference).log2()

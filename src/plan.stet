@@ -44,7 +44,7 @@ pub fn start(head: Head) -> Plan? {
   claim (result is none) == head.tensions.any(tension => tension > head.limit)
   claim if result is some(plan) { plan.head == head and plan.steps.is_empty() }
 
-  if head.tensions.any(tension => tension > head.limit) { return none }
+  if head.is_beyond_limit() { return none }
   Plan {
     head,
     steps: [],

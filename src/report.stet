@@ -1,14 +1,24 @@
 // The text that the command prints. Bolts count from 1 here.
 import unicode
 import ./corps { Drum }
-import ./matching { Verdict }
+import ./matching { Results, Verdict }
 import ./membrane { Mode, Sound }
 import ./pitch { cents_above }
 import ./plan { Plan }
 import ./tuning { Refusal, Tuning }
 
-pub fn describe_corps(verdicts: [Verdict]) -> Text {
-  (verdicts.flat_map(describe_drum) + ["== Summary ==\n", summary_table(verdicts)]).join("\n")
+pub fn describe_corps(results: Results) -> Text {
+  var paragraphs = results.verdicts.flat_map(describe_drum)
+  paragraphs.append(["== Summary ==\n", summary_table(results.verdicts)])
+  if results.snares_lowered_for is some(name) {
+    paragraphs.push("The snares' pitch was lowered so that {name} can reach it.\n")
+  }
+
+  if snare_spread(results.verdicts) is some(spread) {
+    paragraphs.push("The highest and lowest tuned snares beat {hertz(spread)} times a second.\n")
+  }
+
+  paragraphs.join("\n")
 }
 
 // Returns paragraphs, each of which ends with a line break.
@@ -38,7 +48,7 @@ fn describe_drum(verdict: Verdict) -> List<Text> {
 
 fn describe_target(verdict: Verdict) -> Text {
   frequency = "{hertz(verdict.target)} Hz"
-  if verdict.drum.pitch is :note(name, _) { "{name}, {frequency}" } else { frequency }
+  if verdict.note is some(name) { "{name}, {frequency}" } else { frequency }
 }
 
 fn explain(refusal: Refusal, drum: Drum, target: F64) -> Text {
@@ -148,6 +158,20 @@ fn summarize(tuning: Tuning, target: F64) -> List<Text> {
     hertz(worst.beat()),
     "{tuning.plan.steps.size}",
   ]
+}
+
+// Returns none unless two or more snares were tuned.
+fn snare_spread(verdicts: [Verdict]) -> F64? {
+  pitches = verdicts.filter_map(verdict => {
+    if verdict.drum.kind is :snare and verdict.outcome is :tuned(tuning) {
+      tuning.sound.pitch()
+    } else {
+      none
+    }
+  })
+
+  [lowest, .., highest] = pitches.sorted_by(pitch => pitch) else return none
+  highest - lowest
 }
 
 fn cents(amount: F64) -> Text {

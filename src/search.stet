@@ -2,7 +2,7 @@
 // each by small moves until none helps, and keeps the best.
 import random
 import ./cost { Cost }
-import ./head { Head }
+import ./head { Head, mean_tension }
 import ./plan { Step }
 
 const starts = 48
@@ -101,7 +101,7 @@ fn Search.judge(self, totals: [Int]) -> Candidate {
 
 fn Search.candidate(self, take totals: List<Int>, take tensions: List<Int>) -> Candidate {
   breach = tensions.sum(tension => max(0, tension - @goal.ceiling) + max(0, 1 - tension))
-  mean = F64(tensions.sum()) / F64(tensions.size)
+  mean = mean_tension(tensions)
   miss = max(0.0, (mean - @goal.aim).abs() - @goal.leeway)
   cost = @cost.of_totals(totals)
   Candidate { totals, tensions, breach, miss, cost }

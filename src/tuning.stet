@@ -1,5 +1,5 @@
 // Brings one drum to a pitch, or says why it can't.
-import ./head { Head }
+import ./head { Head, mean_tension }
 import ./membrane { Membrane, Sound }
 import ./pitch { cents_above }
 import ./plan { Plan }
@@ -82,8 +82,7 @@ fn nearest_tuning(unturned: Plan, membrane: Membrane, target: F64) -> Tuning? {
     if is_on_pitch(head, membrane, sound.pitch(), target) { break }
 
     // Unevenness that the turns can't remove flattens the pitch, so aim higher by as much.
-    mean = F64(steps.tensions.sum()) / F64(head.bolt_count())
-    goal.aim = needed * mean / membrane.even_tension(sound.pitch())
+    goal.aim = needed * mean_tension(steps.tensions) / membrane.even_tension(sound.pitch())
   }
 
   nearest

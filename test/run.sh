@@ -20,7 +20,7 @@ expect_text() {
 
 cat > corps.json <<'END'
 {"drums": [{"name": "Tenor", "diameter_inches": 16, "grams_per_square_meter": 300,
-            "pitch": "A3", "limit": 6000, "per_eighth": [60, 20],
+            "kind": "tenor", "pitch": "A3", "limit": 6000, "per_eighth": [60, 20],
             "tensions": [4000, 4000, 4000, 4000]}]}
 END
 expect_exit 0 "$PROGRAM" corps.json

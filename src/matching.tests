@@ -1,0 +1,64 @@
+import ./pitch { cents_above }
+
+// A snare with one bolt a little tight. At 30,000 N/m, it sounds 555.81 Hz.
+fn snare(name: Name, tension: Int, limit: Int = 40_000) -> Drum {
+  Drum {
+    name,
+    kind: :snare,
+    diameter_inches: 14.0,
+    grams_per_square_meter: 450.0,
+    limit,
+    tensions: [tension + 110, tension - 110] + List.filled(10, tension),
+    per_eighth: [300, 110, 30],
+    pitch: none,
+  }
+}
+
+fn reached(results: Results) -> List<F64> {
+  results.verdicts.filter_map(verdict => {
+    if verdict.outcome is :tuned(tuning) { tuning.sound.pitch() } else { none }
+  })
+}
+
+fn meet_near(results: Results, count: Int, pitch: F64) -> Bool {
+  reached(results).size == count and reached(results).all(at => cents_above(at, pitch).abs() < 3.0)
+}
+
+fn tune_all(drums: List<Drum>) -> Results { tune_corps(Corps { snare_pitch: none, drums }) }
+
+test "snares meet at their median, however loose one is" {
+  results = tune_all([snare("A", 31_000), snare("B", 9000), snare("C", 30_000)])
+  expect meet_near(results, 3, 555.81) and results.snares_lowered_for is none
+}
+
+test "snares of different sizes meet in pitch, and not in tension" {
+  small = Drum { ..snare("Small", 30_000), diameter_inches: 13.0 }
+  expect meet_near(tune_all([snare("A", 30_000), small, snare("C", 30_000)]), 3, 555.81)
+}
+
+test "the snares come down to what the weakest can reach" {
+  limit = 25_110 + 37 * each(0..24)
+  results = tune_all([snare("A", 30_000), snare("Weak", 25_000, limit), snare("C", 30_000)])
+  target = results.verdicts[0].target
+  expect meet_near(results, 3, target) and results.snares_lowered_for == "Weak"
+  expect cents_above(target, 555.81 * (F64(limit) / 30_000.0).sqrt()) > -15.0
+}
+
+test "a pitch that was asked for isn't lowered, and only the weak snare is refused" {
+  drums: List<Drum> = [snare("A", 29_000), snare("Weak", 25_000, 26_000), snare("C", 31_000)]
+  results = tune_corps(Corps { snare_pitch: :note("D5", 5), drums })
+  expect meet_near(results, 2, 587.33)
+  expect results.verdicts[1].outcome is :refused(:needs_more_than_limit)
+}
+
+test "a snare that's beyond its limit has no say" {
+  over = snare("Over", 20_000, 15_000)
+  expect meet_near(tune_all([over, snare("B", 30_000)]), 1, 555.81)
+  expect tune_all([over]).verdicts[0].outcome is :refused(:already_beyond_limit)
+}
+
+test "a tenor keeps its own pitch, and has no say in the snares'" {
+  tenor = Drum { ..snare("Tenor", 10_000, 11_000), kind: :tenor, pitch: :hertz(330.0) }
+  pitches = reached(tune_all([tenor, snare("B", 30_000)]))
+  expect pitches.map(pitch => pitch.round()) == [330.0, 556.0]
+}
