@@ -9,7 +9,9 @@ pub type Tensions = List<Tension> where it.size >= 3, "must list at least 3 bolt
 
 // What tightening a bolt by one eighth adds to that bolt, to each of its two neighbors, to the next
 // two, and so on. Bolts further away don't change.
-pub type Spread = List<Change> where it.size > 0 and it[0] > 0, "must begin with a number above 0"
+pub type Spread = List<Change>
+  where it.size > 0 and it[0] > 0, "must begin with a number above 0",
+    it.all(change => change.abs() <= it[0]), "must begin with the turned bolt, which changes most"
 
 pub data Head { tensions: Tensions, limit: Tension, per_eighth: Spread }
 

@@ -159,6 +159,11 @@ test "a mistake in the file is named, and nothing is printed" with scenarios {
       `"drums[0]": snares share one pitch, so set snare_pitch instead`,
     )
     expect_rejected_edit("[60", "[0", `"drums[0].per_eighth": must begin with a number above 0`)
+    expect_rejected_edit(
+      "[60",
+      "[20, 60",
+      `"drums[0].per_eighth": must begin with the turned bolt, which changes most`,
+    )
     expect_rejected_edit("20]", "-30]", `"drums[0]": per_eighth must raise the mean tension`)
     expect_rejected_edit(
       "20]",
