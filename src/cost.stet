@@ -4,6 +4,7 @@ import math
 import ./eigen
 import ./head { Head }
 import ./membrane { Mode }
+import ./plan { Step }
 
 // Each fault is weighed against a beat of the same size. A miss in pitch counts for more, since
 // every mode then beats against the other drums.
@@ -68,7 +69,24 @@ pub fn Cost.ideal_totals(self) -> List<F64> {
   totals
 }
 
-pub fn Cost.of_totals(self, totals: [Int]) -> F64 {
+// The cost of some totals, and half of its slope along each bolt there.
+pub data Estimate { value: F64, slope: List<F64> }
+
+pub fn Cost.at(self, totals: [Int]) -> Estimate {
   turns = totals.map(total => F64(total))
-  math.dot(turns, @curvature.map(row => math.dot(row, turns))) + 2.0 * math.dot(turns, @slope)
+  slope = List.filled_by(turns.size, bolt => @slope[bolt] + math.dot(@curvature[bolt], turns))
+  Estimate { value: math.dot(turns, slope) + math.dot(turns, @slope), slope }
+}
+
+// Returns what some steps, each taken `times` times, would add to an estimate.
+pub fn Cost.change(self, from: Estimate, steps: [Step], times: Int) -> F64 {
+  var linear = 0.0, quadratic = 0.0
+  for step in steps {
+    linear += F64(step.eighths) * from.slope[step.bolt]
+    for other in steps {
+      quadratic += F64(step.eighths * other.eighths) * @curvature[step.bolt][other.bolt]
+    }
+  }
+
+  F64(times) * (2.0 * linear + F64(times) * quadratic)
 }

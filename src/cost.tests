@@ -21,6 +21,16 @@ test "bolts aren't wound against each other where that does almost nothing" {
 
 test "two tight bolts cost more opposite each other, where they beat, than at a right angle" {
   cost = Cost(head_with(List.filled(8, 4000), [60]), 4000.0)
-  expect cost.of_totals([0, 0, 0, 0, 0, 0, 0, 0]) == 0.0
-  expect cost.of_totals([1, 0, 0, 0, 1, 0, 0, 0]) > cost.of_totals([1, 0, 1, 0, 0, 0, 0, 0])
+  expect cost.at([0, 0, 0, 0, 0, 0, 0, 0]).value == 0.0
+  expect cost.at([1, 0, 0, 0, 1, 0, 0, 0]).value > cost.at([1, 0, 1, 0, 0, 0, 0, 0]).value
+}
+
+test "the change from some steps is the difference of the two costs" (totals: [i8; 4]) {
+  cost = Cost(head_with([4100, 3950, 4020, 3800], [60, 20, -4]), 4000.0)
+  var turned = totals.map(total => Int(total))
+  before = cost.at(turned)
+  turned[1] += 3
+  turned[2] -= 6
+  change = cost.change(before, [Step { bolt: 1, eighths: 1 }, Step { bolt: 2, eighths: -2 }], 3)
+  expect (cost.at(turned).value - before.value - change).abs() < 1.0e-5
 }

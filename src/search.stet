@@ -1,7 +1,7 @@
 // Chooses each bolt's total in whole eighths. It rounds the ideal totals in many ways, improves
 // each by small moves until none helps, and keeps the best.
 import random
-import ./cost { Cost }
+import ./cost { Cost, Estimate }
 import ./head { Head, mean_tension }
 import ./plan { Step }
 
@@ -20,12 +20,12 @@ data Candidate {
   tensions: List<Int>,
   breach: Int,  // how far the bolts are above the ceiling or slack, added up
   miss: F64,    // how far the mean tension is outside its leeway
-  cost: F64,
+  cost: Estimate,
 }
 
 // Safety comes first, then the pitch, and only then the beats.
 fn Candidate.is_better_than(self, other: Candidate) -> Bool {
-  (@breach, @miss, @cost) < (other.breach, other.miss, other.cost)
+  (@breach, @miss, @cost.value) < (other.breach, other.miss, other.cost.value)
 }
 
 // Returns the best totals that it finds, which may fall short of the goal.
@@ -62,10 +62,9 @@ fn list_moves(bolt_count: Size) -> List<List<Step>> {
   moves
 }
 
-// Makes moves until none helps. A start that's far from safe takes long strides at first.
+// Makes moves until none helps. The stride grows while they do, so a long way takes few sweeps.
 fn Search.descend(self, start: [Int]) -> Candidate {
-  var current = @judge(start)
-  var stride = max(1, current.breach / @head.per_eighth[0])
+  var current = @judge(start), stride = 1
   while stride > 0 {
     var has_moved = false
     for move in @moves {
@@ -75,7 +74,7 @@ fn Search.descend(self, start: [Int]) -> Candidate {
       }
     }
 
-    if not has_moved { stride /= 2 }
+    stride = if has_moved { stride * 2 } else { stride / 2 }
   }
 
   current
@@ -83,6 +82,10 @@ fn Search.descend(self, start: [Int]) -> Candidate {
 
 // Returns where a move leads, if that's better.
 fn Search.after_move(self, current: Candidate, move: [Step], stride: Int) -> Candidate? {
+  // Once the goal is met, only a lower cost is better, and that's much quicker to test.
+  meets_goal = current.breach == 0 and current.miss == 0.0
+  if meets_goal and @cost.change(current.cost, move, stride) >= 0.0 { return none }
+
   var totals = current.totals, tensions = current.tensions
   for step in move {
     totals[step.bolt] += step.eighths * stride
@@ -103,6 +106,6 @@ fn Search.candidate(self, take totals: List<Int>, take tensions: List<Int>) -> C
   breach = tensions.sum(tension => max(0, tension - @goal.ceiling) + max(0, 1 - tension))
   mean = mean_tension(tensions)
   miss = max(0.0, (mean - @goal.aim).abs() - @goal.leeway)
-  cost = @cost.of_totals(totals)
+  cost = @cost.at(totals)
   Candidate { totals, tensions, breach, miss, cost }
 }
