@@ -7,6 +7,10 @@ import ./plan { Step }
 
 const starts = 48
 
+// A real drum takes a few sweeps. Where turns almost cancel out, the moves could creep on for
+// hours.
+const max_sweeps = 100
+
 // The seed is fixed so that the same drum always gets the same turns.
 const seed = 1
 
@@ -65,16 +69,17 @@ fn list_moves(bolt_count: Size) -> List<List<Step>> {
 // Makes moves until none helps. The stride grows while they do, so a long way takes few sweeps.
 fn Search.descend(self, start: [Int]) -> Candidate {
   var current = @judge(start), stride = 1
-  while stride > 0 {
+  for _ in 0..max_sweeps {
     var has_moved = false
     for move in @moves {
-      while @after_move(current, move, stride) is some(next) {
+      if @after_move(current, move, stride) is some(next) {
         current = next
         has_moved = true
       }
     }
 
     stride = if has_moved { stride * 2 } else { stride / 2 }
+    if stride == 0 { break }
   }
 
   current

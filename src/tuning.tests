@@ -83,3 +83,8 @@ test "a head that rocks, with every bolt near the limit, comes down" {
 
   expect tune(tight, tenor, tenor.even_pitch(4783.0)) is :tuned(_)
 }
+
+test "turns that almost cancel out are refused without a long search" {
+  useless = Head { tensions: List.filled(6, 15), limit: 15, per_eighth: [100_000, 2, -50_000] }
+  expect tune(useless, tenor, tenor.even_pitch(7.0)) is :refused(:out_of_reach(_))
+}
