@@ -73,13 +73,16 @@ fn median_pitch(snares: [Drum]) -> F64? {
   (pitches[(pitches.size - 1) / 2] + pitches[pitches.size / 2]) / 2.0
 }
 
-// If this snare can't come up to a pitch, returns a lower one to try.
-fn lower_meeting(snare: Drum, pitch: F64) -> Meeting? {
-  lower = match tune_drum(snare, pitch) {
-    :refused(:needs_more_than_limit) => tuning.highest_pitch(snare.head(), snare.membrane())
-    :refused(:out_of_reach(some(nearest))) if nearest < pitch => nearest
-    else => return none
+// If this snare can't come up to a pitch, returns a lower one that it does reach, if there is one.
+fn lower_meeting(snare: Drum, wanted: F64) -> Meeting? {
+  var pitch = min(wanted, tuning.highest_pitch(snare.head(), snare.membrane()))
+  for _ in 0..max_lowerings {
+    match tune_drum(snare, pitch) {
+      :tuned(_) if pitch < wanted => return Meeting { pitch, lowered_for: snare.name }
+      :refused(:out_of_reach(some(nearest))) if nearest < pitch => pitch = nearest
+      else => break
+    }
   }
 
-  Meeting { pitch: lower, lowered_for: snare.name }
+  none
 }

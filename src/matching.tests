@@ -62,3 +62,14 @@ test "a tenor keeps its own pitch, and has no say in the snares'" {
   pitches = reached(tune_all([tenor, snare("B", 30_000)]))
   expect pitches.map(pitch => pitch.round()) == [330.0, 556.0]
 }
+
+test "the snares aren't lowered for one that would be refused anyway" {
+  hopeless = Drum {
+    ..snare("Hopeless", 20_000, 21_000),
+    tensions: List.filled_by(12, bolt => if bolt < 6 { 20_000 } else { 100 }),
+    per_eighth: List.filled(7, 10),
+  }
+
+  results = tune_all([snare("A", 30_000), hopeless, snare("C", 30_000)])
+  expect meet_near(results, 2, 555.81) and results.snares_lowered_for is none
+}
