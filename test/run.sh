@@ -18,14 +18,36 @@ expect_text() {
   grep -qF -- "$2" "$1" || { echo "expected '$2' in $1, but got: $(cat "$1")"; exit 1; }
 }
 
-cat > corps.json <<'END'
-{"drums": [{"name": "Tenor", "diameter_inches": 16, "grams_per_square_meter": 300,
-            "kind": "tenor", "pitch": "A3", "limit": 6000, "per_eighth": [60, 20],
-            "tensions": [4000, 4000, 4000, 4000]}]}
-END
-expect_exit 0 "$PROGRAM" corps.json
-expect_text out '217.50'
-expect_text out 'tighten 1/8'
+example="$(dirname "$0")/../example.json"
+expect_exit 0 "$PROGRAM" "$example"
+expect_text out 'High tenor     240.00    239.88       -0.8          0.27     10'
+expect_text out 'The highest and lowest tuned snares beat 0.20 times a second.'
+
+sed 's/"A3"/"A4"/' "$example" > too_high.json
+expect_exit 1 "$PROGRAM" < too_high.json
+expect_text out 'High tenor     480.00   refused'
+
+# Prints a corps of $1 uneven snares with $2 bolts each.
+snares() {
+  awk -v drums="$1" -v bolts="$2" 'BEGIN {
+    printf "{\"drums\": ["
+    for (d = 0; d < drums; d++) {
+      printf "%s{\"name\": \"Snare %d\", \"kind\": \"snare\", \"limit\": 40000,", d ? "," : "", d
+      printf "\"diameter_inches\": 14, \"grams_per_square_meter\": 450,"
+      printf "\"per_eighth\": [300, 110, 30, 0, -9], \"tensions\": ["
+      for (b = 0; b < bolts; b++) printf "%s%d", b ? "," : "", 28000 + (b * b * 977 + d * 613) % 4000
+      printf "]}"
+    }
+    print "]}"
+  }'
+}
+
+# Massed bands, and a head with far more bolts than any drum has.
+snares 300 12 > massed.json
+expect_exit 0 "$PROGRAM" massed.json
+expect_text out 'tuned snares beat 0.'
+snares 1 96 > many_bolts.json
+expect_exit 0 "$PROGRAM" many_bolts.json
 
 expect_exit 2 "$PROGRAM" missing
 expect_text err 'no such file or folder'
