@@ -17,3 +17,23 @@
 5. The pitches and beats that I'm promised are those of the head after exactly the printed steps.
 6. If I'm given turns, they bring the drum to the pitch that was asked, and all snares get the same
    one.
+
+## Other rules
+- The tension along the rim varies in a straight line from each bolt to the next, and a turn has the
+  same effect on every bolt and at every tension.
+- A step is at most a quarter turn. If a bolt needs more than four whole turns, the drum's steps are
+  up to a sixteenth of that bolt's total.
+- Steps cross the head in passes. If that can't be done safely, they're half the size, and each pass
+  goes from the tightest bolt to the loosest.
+- A bolt is only ever turned in the direction of its total.
+- A pitch within the limit is still refused if no safe whole eighths are found that reach it. The
+  refusal gives the nearest pitch that was found, if there was one.
+- A head that's so uneven that part of it is slack has no tones printed for now, but is still tuned.
+- A `snare_pitch` is never lowered. Without one, a snare that's beyond its limit has no say in the
+  median, and the pitch is lowered only for a snare that can then be tuned.
+- The same file always gives the same turns.
+- A file with any mistake is rejected whole, and that includes an unknown field.
+- A drum has at least 3 bolts. Tensions and limits are 1 to 1,000,000 N/m, diameters 1 to 1,000
+  inches, masses 1 to 100,000 g/m², and a number of Hz is 1 to 20,000.
+- In `per_eighth`, the first number is 1 to 100,000 and no other is larger in size. The list can't go
+  past the opposite bolt, and tightening a bolt has to raise the mean tension.
