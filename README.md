@@ -58,7 +58,8 @@ Proved, for every drum, taking `per_eighth` as exactly what a turn does:
 - The predicted tones are computed from exactly the tensions that the steps end with.
 - A pitch above that of the head with every bolt at its limit is refused, as is a head that's beyond
   its limit already. The formula for that pitch is only tested.
-- All snares get the same target, and each drum's outcome depends only on that drum and its target.
+- A pitch that you ask for is the drum's target, all snares get the same target, and each drum's
+  outcome depends only on that drum and its target. Turning a note into Hz is only tested.
 
 Checked on every run: a drum that's given turns ends within 3 cents of its target, or within what one
 eighth on one bolt does if that's more, and never more than 50 cents off.

@@ -25,6 +25,13 @@ pub fn tune_corps(corps: Corps) -> Results {
       and identical(verdict.outcome, tune_drum(corps.drums[i], verdict.target))
   }
 
+  // A pitch that the tuner asked for is the target, and all the snares have the same one.
+  claim every verdict in result.verdicts {
+    if (verdict.drum.pitch else corps.snare_pitch) is some(asked) {
+      identical(verdict.target, asked.frequency(corps.a4_hz))
+    }
+  }
+
   claim every a in result.verdicts, b in result.verdicts {
     if a.drum.kind is :snare and b.drum.kind is :snare { identical(a.target, b.target) }
   }
