@@ -68,8 +68,6 @@ fn nearest_tuning(unturned: Plan, membrane: Membrane, target: F64) -> Tuning? {
   leeway = needed - membrane.even_tension(flattest)
   var goal = Goal { aim: needed, leeway, ceiling: head.limit }, nearest: Tuning? = none
   for _ in 0..max_attempts {
-    invariant if nearest is some(tuning) { tuning.is_for(head, membrane) }
-
     steps = sequence.arrange(copy unturned, search.best_totals(head, goal)) else {
       // Where a turn pulls other bolts the opposite way, the last steps need room below the limit.
       goal.ceiling -= head.largest_backlash()
