@@ -30,7 +30,7 @@ pub fn tune(head: Head, membrane: Membrane, target: F64) -> Outcome {
   claim (result is :refused(:already_beyond_limit)) == head.tensions.any(now => now > head.limit)
   claim if target > membrane.even_pitch(F64(head.limit)) { result is :refused(_) }
   claim if result is :tuned(tuning) {
-    tuning.is_for(head, membrane) and is_on_pitch(head, membrane, tuning.sound.pitch(), target)
+    tuning.is_for(head, membrane) and is_close_enough(head, membrane, tuning.sound.pitch(), target)
   }
 
   unturned = plan.start(head) else return :refused(:already_beyond_limit)
@@ -46,6 +46,16 @@ pub spec fn Tuning.is_for(self, head: Head, membrane: Membrane) -> Bool {
   @plan.head == head and membrane.sound(@plan.tensions) is some(sound) and identical(sound, @sound)
 }
 
+// The tolerance that README.md promises. It has its own numbers and its own formula for cents, so
+// that a slip in the code's can't change both.
+pub spec fn is_close_enough(head: Head, membrane: Membrane, reached: F64, target: F64) -> Bool {
+  one_eighth_sharp = membrane.even_pitch(membrane.even_tension(target) + head.mean_effect())
+  off = interval(reached, target).abs()
+  off <= 50.0 and off <= max(3.0, interval(one_eighth_sharp, target))
+}
+
+spec fn interval(upper: F64, lower: F64) -> F64 { 1200.0 * (upper / lower).log2() }
+
 // No tensions within the limit give a higher pitch than the limit all around.
 pub fn highest_pitch(head: Head, membrane: Membrane) -> F64 { membrane.even_pitch(F64(head.limit)) }
 
@@ -54,7 +64,9 @@ fn tolerance_in_cents(head: Head, membrane: Membrane, target: F64) -> F64 {
   min(max(fine_cents, cents_above(one_eighth_sharp, target)), coarse_cents)
 }
 
-pub fn is_on_pitch(head: Head, membrane: Membrane, reached: F64, target: F64) -> Bool {
+fn is_on_pitch(head: Head, membrane: Membrane, reached: F64, target: F64) -> Bool {
+  claim result == is_close_enough(head, membrane, reached, target)
+
   cents_above(reached, target).abs() <= tolerance_in_cents(head, membrane, target)
 }
 

@@ -47,6 +47,26 @@ test "a pitch is refused if one eighth jumps right over it" {
   expect tune(coarse, tenor, tenor.even_pitch(4500.0)) is :refused(:out_of_reach(_))
 }
 
+fn sharper(frequency: F64, cents: F64) -> F64 { frequency * (cents / 1200.0).exp2() }
+
+test "the tolerance is 3 cents, or what one eighth does, up to 50 cents" {
+  // At 220 Hz the tension is 4092.7 N/m, and a quarter of 400 N/m more is 20.9 cents.
+  (change, tolerance) = each((4, 3.0), (400, 20.9), (4000, 50.0))
+  head = Head { tensions: List.filled(4, 4000), limit: 9000, per_eighth: [change] }
+  way = each(-1.0, 1.0)
+  expect is_on_pitch(head, tenor, sharper(220.0, way * (tolerance - 0.01)), 220.0)
+  expect not is_on_pitch(head, tenor, sharper(220.0, way * (tolerance + 0.01)), 220.0)
+}
+
+test "however coarse its bolts are, a drum isn't left more than 50 cents off" {
+  coarse = Head { tensions: [4000, 4000, 4000], limit: 9000, per_eighth: [1000, 1000] }
+  now = tenor.even_pitch(4000.0)
+  way = each(-1.0, 1.0)
+  expect tuned(coarse, sharper(now, way * 49.9)).plan.steps.is_empty()
+  expect tune(coarse, tenor, sharper(now, way * 50.1)) is :refused(:out_of_reach(some(nearest)))
+    and (nearest - now).abs() < 0.001
+}
+
 test "a head that's beyond its limit is refused" {
   expect tune(Head { ..uneven, limit: 3949 }, tenor, 200.0) is :refused(:already_beyond_limit)
 }
