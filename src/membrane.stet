@@ -77,11 +77,24 @@ fn Membrane.frequency(self, eigenvalue: F64) -> F64 {
 // Returns the pitch in Hz with this tension all around. An uneven head with the same mean tension
 // is never higher.
 pub fn Membrane.even_pitch(self, tension: F64) -> F64 {
+  claim if 1.0 <= tension <= 1_000_000.0 { (result - @textbook_pitch(tension)).abs() <= 1.0e-6 }
+
   @frequency(basis.shapes[0].zero.powi(2) * tension)
 }
 
+// The first zero of J_0, times the speed of a wave, over the circumference. It shares no constant
+// with the code.
+spec fn Membrane.textbook_pitch(self, tension: F64) -> F64 {
+  wave_speed = (tension / (@density / 1000.0)).sqrt()
+  2.404825557695773 * wave_speed / (3.141592653589793 * @diameter * 0.0254)
+}
+
 // Returns the tension in N/m that gives this pitch when it's the same all around.
-pub fn Membrane.even_tension(self, pitch: F64) -> F64 { (pitch / @even_pitch(1.0)).powi(2) }
+pub fn Membrane.even_tension(self, pitch: F64) -> F64 {
+  claim if 0.001 <= pitch <= 1_000_000.0 { (@textbook_pitch(result) - pitch).abs() <= 1.0e-6 }
+
+  (pitch / @even_pitch(1.0)).powi(2)
+}
 
 // Returns two rows of weights, one weight for each bolt. On a nearly even head, the pair's beat is
 // the length of the two weighted sums of the tensions. It's given as the change in mean tension

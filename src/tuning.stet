@@ -29,6 +29,10 @@ pub type Outcome = tuned(Tuning) | refused(Refusal)
 pub fn tune(head: Head, membrane: Membrane, target: F64) -> Outcome {
   claim (result is :refused(:already_beyond_limit)) == head.tensions.any(now => now > head.limit)
   claim if target > membrane.even_pitch(F64(head.limit)) { result is :refused(_) }
+  claim (result is :refused(:needs_more_than_limit))
+    == (head.tensions.all(now => now <= head.limit)
+      and target > membrane.even_pitch(F64(head.limit)))
+
   claim if result is :tuned(tuning) {
     tuning.is_for(head, membrane) and is_close_enough(head, membrane, tuning.sound.pitch(), target)
   }
