@@ -73,3 +73,15 @@ test "the snares aren't lowered for one that would be refused anyway" {
   results = tune_all([snare("A", 30_000), hopeless, snare("C", 30_000)])
   expect meet_near(results, 2, 555.81) and results.snares_lowered_for is none
 }
+
+test "the snares come down to one that has no room to be turned" {
+  jammed = Drum {
+    ..snare("Jammed", 21_000, 21_581),
+    diameter_inches: 13.0,
+    tensions: [21_225, 21_581, 20_990, 21_468, 20_973, 20_253, 21_576, 20_610],
+    per_eighth: [600, 54, 22, -9, -34],
+  }
+
+  results = tune_all([snare("A", 30_000), jammed, snare("C", 30_000)])
+  expect meet_near(results, 3, 501.78) and results.snares_lowered_for == "Jammed"
+}

@@ -37,12 +37,35 @@ pub fn tune(head: Head, membrane: Membrane, target: F64) -> Outcome {
     tuning.is_for(head, membrane) and is_close_enough(head, membrane, tuning.sound.pitch(), target)
   }
 
+  // A drum is never told that it can't reach the pitch that it has already.
+  claim if result is :refused(:out_of_reach(_)) and membrane.sound(head.tensions) is some(now) {
+    not is_close_enough(head, membrane, now.pitch(), target)
+  }
+
+  // Nor are steps thrown away that did reach the pitch.
+  claim if result is :refused(:out_of_reach(some(nearest))) {
+    not is_close_enough(head, membrane, nearest, target)
+  }
+
   unturned = plan.start(head) else return :refused(:already_beyond_limit)
   if target > highest_pitch(head, membrane) { return :refused(:needs_more_than_limit) }
-  tuning = nearest_tuning(unturned, membrane, target) else return :refused(:out_of_reach(none))
-  reached = tuning.sound.pitch()
-  if not is_on_pitch(head, membrane, reached, target) { return :refused(:out_of_reach(reached)) }
-  :tuned(tuning)
+
+  var misses = List<F64>()
+  if nearest_tuning(unturned, membrane, target) is some(tuning) {
+    if is_on_pitch(head, membrane, tuning.sound.pitch(), target) { return :tuned(tuning) }
+    misses.push(tuning.sound.pitch())
+  }
+
+  // The search tries to even the head out, which may not be safe at the limit. Leaving it alone is.
+  if membrane.sound(unturned.tensions) is some(sound) {
+    if is_on_pitch(head, membrane, sound.pitch(), target) {
+      return :tuned(Tuning { plan: unturned, sound })
+    }
+
+    misses.push(sound.pitch())
+  }
+
+  :refused(:out_of_reach(misses.min_by(pitch => cents_off(pitch, target))))
 }
 
 // The plan starts from this head, and the sound is that of the tensions that it ends with.
@@ -71,7 +94,7 @@ fn tolerance_in_cents(head: Head, membrane: Membrane, target: F64) -> F64 {
 fn is_on_pitch(head: Head, membrane: Membrane, reached: F64, target: F64) -> Bool {
   claim result == is_close_enough(head, membrane, reached, target)
 
-  cents_above(reached, target).abs() <= tolerance_in_cents(head, membrane, target)
+  cents_off(reached, target) <= tolerance_in_cents(head, membrane, target)
 }
 
 // Searches until it has safe steps whose full solution is on pitch, or else returns the nearest.
@@ -103,5 +126,7 @@ fn nearest_tuning(unturned: Plan, membrane: Membrane, target: F64) -> Tuning? {
 }
 
 fn is_nearer(sound: Sound, other: Sound, target: F64) -> Bool {
-  cents_above(sound.pitch(), target).abs() < cents_above(other.pitch(), target).abs()
+  cents_off(sound.pitch(), target) < cents_off(other.pitch(), target)
 }
+
+fn cents_off(pitch: F64, target: F64) -> F64 { cents_above(pitch, target).abs() }

@@ -108,3 +108,20 @@ test "turns that almost cancel out are refused without a long search" {
   useless = Head { tensions: List.filled(6, 15), limit: 15, per_eighth: [100_000, 2, -50_000] }
   expect tune(useless, tenor, tenor.even_pitch(7.0)) is :refused(:out_of_reach(_))
 }
+
+// Two opposite bolts are at the limit and the hoop rocks, so loosening either would pull the other
+// beyond it. The search finds no safe order for the turns that would even this head out.
+const jammed = Head {
+  tensions: [25_986, 25_727, 25_716, 25_987, 25_767, 25_786],
+  limit: 25_987,
+  per_eighth: [60, 23, 3, -6],
+}
+
+test "a head that's on pitch isn't refused, even if it can't be evened out" {
+  expect tuned(jammed, tenor.even_pitch(25_828.0)).plan.steps.is_empty()
+}
+
+test "if no safe turns are found, the nearest pitch is the one that the head has now" {
+  expect tune(jammed, tenor, tenor.even_pitch(25_987.0)) is :refused(:out_of_reach(some(nearest)))
+    and cents_above(nearest, tenor.even_pitch(25_828.0)).abs() < 0.1
+}
