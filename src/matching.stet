@@ -1,6 +1,7 @@
 // Gives each drum of a corps its target, and tunes it. The snares all share one target.
 import ./corps { Corps, Drum, Name }
-import ./head
+import ./head { Head }
+import ./membrane { Membrane }
 import ./tuning { Outcome }
 
 const max_lowerings = 8
@@ -17,6 +18,10 @@ pub fn Results.has_refusal(self) -> Bool {
 // A pitch for all the snares, and the one that kept it from being higher.
 data Meeting { pitch: F64, lowered_for: Name? = none }
 
+spec fn Meeting.is_lowered_for(self, snare: Drum) -> Bool {
+  @lowered_for is some(name) and name == snare.name and tune_drum(snare, @pitch) is :tuned(_)
+}
+
 pub fn tune_corps(corps: Corps) -> Results {
   // Each drum is tuned to its target, whatever happens to the others.
   claim result.verdicts.size == corps.drums.size
@@ -24,6 +29,8 @@ pub fn tune_corps(corps: Corps) -> Results {
     identical(verdict.drum, corps.drums[i])
       and identical(verdict.outcome, tune_drum(corps.drums[i], verdict.target))
   }
+
+  claim every verdict in result.verdicts { verdict.is_true_of_its_drum() }
 
   // A pitch that the tuner asked for is the target, and all the snares have the same one.
   claim every verdict in result.verdicts {
@@ -34,6 +41,13 @@ pub fn tune_corps(corps: Corps) -> Results {
 
   claim every a in result.verdicts, b in result.verdicts {
     if a.drum.kind is :snare and b.drum.kind is :snare { identical(a.target, b.target) }
+  }
+
+  // Their pitch is lowered only if it wasn't asked for, and only for a snare that's then tuned.
+  claim if result.snares_lowered_for is some(name) {
+    corps.snare_pitch is none and any verdict in result.verdicts {
+      verdict.drum.name == name and verdict.drum.kind is :snare and verdict.outcome is :tuned(_)
+    }
   }
 
   meeting = if corps.snare_pitch is some(pitch) {
@@ -52,18 +66,40 @@ pub fn tune_corps(corps: Corps) -> Results {
   Results { verdicts, snares_lowered_for: meeting?.lowered_for }
 }
 
+// This reads the drum's fields itself, so that it checks `Drum.head` and `Drum.membrane` too.
+spec fn Verdict.is_true_of_its_drum(self) -> Bool {
+  own_head = Head { tensions: @drum.tensions, limit: @drum.limit, per_eighth: @drum.per_eighth }
+  own_membrane = Membrane { diameter: @drum.diameter_inches, density: @drum.grams_per_square_meter }
+  is_beyond_limit = @drum.tensions.any(tension => tension > @drum.limit)
+  is_too_high = @target > own_membrane.even_pitch(F64(@drum.limit))
+  if is_beyond_limit { return @outcome is :refused(:already_beyond_limit) }
+  if is_too_high { return @outcome is :refused(:needs_more_than_limit) }
+
+  match @outcome {
+    :refused(refusal) => refusal is :out_of_reach(_)
+    :tuned(done) => done.is_for(own_head, own_membrane)
+      and tuning.is_close_enough(own_head, own_membrane, done.sound.pitch(), @target)
+  }
+}
+
 fn tune_drum(drum: Drum, target: F64) -> Outcome {
   tuning.tune(drum.head(), drum.membrane(), target)
 }
 
 // Returns the snares' median pitch, lowered until all can reach it, or none if there are no snares.
 fn choose_meeting(snares: [Drum]) -> Meeting? {
+  claim if result is some(chosen) and chosen.lowered_for is not none {
+    any snare in snares { chosen.is_lowered_for(snare) }
+  }
+
   // One that's beyond its limit will be refused at any pitch, so it has no say.
   tunable = snares.filter(snare => not snare.head().is_beyond_limit())
   if tunable.is_empty() { return Meeting { pitch: try median_pitch(snares) } }
 
   var meeting = Meeting { pitch: try median_pitch(tunable) }
   for _ in 0..max_lowerings {
+    invariant meeting.lowered_for is none or any snare in snares { meeting.is_lowered_for(snare) }
+
     lower = tunable.filter_map(snare => lower_meeting(snare, meeting.pitch))
     meeting = lower.min_by(option => option.pitch) else break
   }
@@ -82,6 +118,8 @@ fn median_pitch(snares: [Drum]) -> F64? {
 
 // If this snare can't come up to a pitch, returns a lower one that it does reach, if there is one.
 fn lower_meeting(snare: Drum, wanted: F64) -> Meeting? {
+  claim if result is some(lower) { lower.pitch < wanted and lower.is_lowered_for(snare) }
+
   var pitch = min(wanted, tuning.highest_pitch(snare.head(), snare.membrane()))
   for _ in 0..max_lowerings {
     match tune_drum(snare, pitch) {
