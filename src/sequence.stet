@@ -1,7 +1,8 @@
 // Puts each bolt's total into an order of small steps, crossing the head as a drummer would.
 import ./plan { Plan, Step }
 
-// A step is at most a quarter turn, unless that would take more passes than this.
+// A step is at most a quarter turn, or the largest total divided among this many passes if that's
+// more.
 const quarter_turn = 2
 const usual_passes = 16
 
@@ -11,7 +12,7 @@ pub fn arrange(take plan: Plan, totals: [Int]) -> Plan? {
   claim if result is some(done) { done.totals == totals and done.head == (old plan).head }
 
   furthest = totals.map(total => total.abs()).max() else panic("a head has bolts")
-  largest_step = max(quarter_turn, furthest.ceil_div(usual_passes))
+  largest_step = max(quarter_turn, furthest / usual_passes)
 
   // Near the limit, crossing the head can use up the room that the tightest bolts need to come
   // down.

@@ -26,7 +26,26 @@ test "a bolt waits until its neighbor has been loosened" {
 
 test "a very long way takes larger steps" {
   head = Head { tensions: [1, 1, 1], limit: 1_000_000, per_eighth: [1] }
-  expect steps_for(head, [999_999, 0, 0]).map(steps => steps.size) == 16
+  expect steps_for(head, [999_999, 0, 0]) == List.filled(16, (0, 62_499)) + [(0, 15)]
+}
+
+test "a step grows beyond a quarter turn only as far as a sixteenth of the largest total" {
+  head = Head { tensions: [500, 500, 500], limit: 1000, per_eighth: [1] }
+  (total, largest) = each((32, 2), (33, 2), (47, 2), (48, 3), (63, 3), (64, 4))
+  steps = steps_for(head, [10, each(-1, 1) * total, 0]) else panic("there's room")
+  expect steps.map(step => step.1.abs()).max() == largest
+}
+
+test "if crossing the head jams, the steps are half the size and start at the tightest bolt" {
+  head = Head {
+    tensions: [4960, 4958, 4989, 4988, 4974, 4951, 4982, 4987],
+    limit: 5000,
+    per_eighth: [60, 0, 1, -11],
+  }
+
+  steps = steps_for(head, [-4, -4, -5, -5, -5, -4, -5, -5]) else panic("there's a safe order")
+  expect steps[..8].map(step => step.0) == [2, 3, 7, 6, 4, 0, 1, 5]
+  expect steps.all(step => step.1 == -1)
 }
 
 test "there's no order for totals that end beyond the limit" {
