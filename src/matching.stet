@@ -77,7 +77,7 @@ spec fn Verdict.is_true_of_its_drum(self) -> Bool {
 
   match @outcome {
     :refused(refusal) => refusal is :out_of_reach(_)
-    :tuned(done) => done.is_for(own_head, own_membrane)
+    :tuned(done) => done.is_right_for(own_head, own_membrane)
       and tuning.is_close_enough(own_head, own_membrane, done.sound.pitch(), @target)
   }
 }

@@ -6,10 +6,29 @@ import ./plan { Plan, Step }
 const quarter_turn = 2
 const usual_passes = 16
 
-// Adds steps to a plan until each bolt has its total. Returns none if it finds no safe order.
+// A bolt is only turned in the direction of its total, so one whose total is 0 isn't touched.
+pub spec fn never_backtracks(steps: [Step], totals: [Int]) -> Bool {
+  every step in steps { is_part_of(step.eighths, totals.get(step.bolt) else 0) }
+}
+
+spec fn is_part_of(part: Int, whole: Int) -> Bool { 0 <= part <= whole or whole <= part <= 0 }
+
+// Each step is at most a quarter turn, or else at most a sixteenth of some bolt's total.
+pub spec fn has_small_steps(steps: [Step], totals: [Int]) -> Bool {
+  every step in steps { is_small(step.eighths.abs(), totals) }
+}
+
+spec fn is_small(eighths: Int, totals: [Int]) -> Bool {
+  eighths <= 2 or any total in totals { 16 * eighths <= total.abs() }
+}
+
+// Adds steps to a new plan until each bolt has its total. Returns none if it finds no safe order.
 pub fn arrange(take plan: Plan, totals: [Int]) -> Plan? {
-  require totals.size == plan.totals.size
+  require totals.size == plan.totals.size and plan.steps.is_empty()
   claim if result is some(done) { done.totals == totals and done.head == (old plan).head }
+  claim if result is some(done) {
+    never_backtracks(done.steps, done.totals) and has_small_steps(done.steps, done.totals)
+  }
 
   furthest = totals.map(total => total.abs()).max() else panic("a head has bolts")
   largest_step = max(quarter_turn, furthest / usual_passes)
@@ -23,11 +42,17 @@ pub fn arrange(take plan: Plan, totals: [Int]) -> Plan? {
 }
 
 fn in_passes(take plan: Plan, totals: [Int], order: [Size], largest_step: Int) -> Plan? {
+  require totals.size == plan.totals.size and plan.steps.is_empty() and largest_step > 0
   claim if result is some(done) { done.totals == totals and done.head == (old plan).head }
+  claim if result is some(done) { is_on_course(done, totals, largest_step) }
 
   while plan.totals != totals {
+    invariant is_on_course(plan, totals, largest_step)
+
     steps_before = plan.steps.size
     for bolt in order {
+      invariant is_on_course(plan, totals, largest_step)
+
       remaining = totals[bolt] - plan.totals[bolt]
       turn_safely(edit plan, bolt, remaining.clamp(-largest_step, largest_step))
     }
@@ -38,10 +63,22 @@ fn in_passes(take plan: Plan, totals: [Int], order: [Size], largest_step: Int) -
   plan
 }
 
+// No step so far was too large or went the wrong way, and no bolt has passed its total.
+spec fn is_on_course(plan: Plan, totals: [Int], largest_step: Int) -> Bool {
+  never_backtracks(plan.steps, totals)
+    and plan.steps.all(step => -largest_step <= step.eighths <= largest_step)
+    and every bolt, so_far in plan.totals { is_part_of(so_far, totals.get(bolt) else 0) }
+}
+
 // Makes the turn, or a part of it if all of it isn't safe yet. The rest waits for a later pass,
 // when other bolts may have made room.
 fn turn_safely(edit plan: Plan, bolt: Size, wanted: Int) {
   claim plan.head == (old plan).head
+  claim plan == old plan
+    or (plan.steps.last() is some(step)
+      and plan.steps == (old plan).steps + [step]
+      and step.bolt == bolt
+      and is_part_of(step.eighths, wanted))
 
   var eighths = wanted
   while eighths != 0 and not plan.try_step(Step { bolt, eighths }) { eighths /= 2 }

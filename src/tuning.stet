@@ -34,7 +34,8 @@ pub fn tune(head: Head, membrane: Membrane, target: F64) -> Outcome {
       and target > membrane.even_pitch(F64(head.limit)))
 
   claim if result is :tuned(tuning) {
-    tuning.is_for(head, membrane) and is_close_enough(head, membrane, tuning.sound.pitch(), target)
+    tuning.is_right_for(head, membrane)
+      and is_close_enough(head, membrane, tuning.sound.pitch(), target)
   }
 
   // A drum is never told that it can't reach the pitch that it has already.
@@ -68,9 +69,14 @@ pub fn tune(head: Head, membrane: Membrane, target: F64) -> Outcome {
   :refused(:out_of_reach(misses.min_by(pitch => cents_off(pitch, target))))
 }
 
-// The plan starts from this head, and the sound is that of the tensions that it ends with.
-pub spec fn Tuning.is_for(self, head: Head, membrane: Membrane) -> Bool {
-  @plan.head == head and membrane.sound(@plan.tensions) is some(sound) and identical(sound, @sound)
+// The plan starts from this head and goes straight to its totals in small steps, and the sound is
+// that of the tensions that it ends with.
+pub spec fn Tuning.is_right_for(self, head: Head, membrane: Membrane) -> Bool {
+  @plan.head == head
+    and sequence.never_backtracks(@plan.steps, @plan.totals)
+    and sequence.has_small_steps(@plan.steps, @plan.totals)
+    and membrane.sound(@plan.tensions) is some(sound)
+    and identical(sound, @sound)
 }
 
 // The tolerance that README.md promises. It has its own numbers and its own formula for cents, so
@@ -99,7 +105,7 @@ fn is_on_pitch(head: Head, membrane: Membrane, reached: F64, target: F64) -> Boo
 
 // Searches until it has safe steps whose full solution is on pitch, or else returns the nearest.
 fn nearest_tuning(unturned: Plan, membrane: Membrane, target: F64) -> Tuning? {
-  claim if result is some(tuning) { tuning.is_for(unturned.head, membrane) }
+  claim if result is some(tuning) { tuning.is_right_for(unturned.head, membrane) }
 
   head = unturned.head
   needed = membrane.even_tension(target)
