@@ -31,41 +31,61 @@ fn eighths(words: [Text]) -> Int {
   if words[0] == "tighten" { count } else { -count }
 }
 
+fn turn_bolt(drum: Drum, edit tensions: List<Int>, bolt: Int, amount: Int) {
+  count = tensions.size
+  for distance, change in drum.per_eighth {
+    for other in Set.of([(bolt + distance) % count, (bolt + count - distance) % count]) {
+      tensions[other] += amount * change
+    }
+  }
+}
+
 // Checks the steps and the totals, and returns the tensions that the steps end with.
 fn follow_steps(drum: Drum, report: Str) -> List<Int> {
   count = drum.tensions.size
+  stated = rows_under(report, "Bolt")
+  stated_totals = stated.map(row => eighths(row[1..]))
   var tensions = drum.tensions.map(tension => Int(tension)), totals = List.filled(count, 0)
-  for step in rows_under(report, "Step") {
-    bolt = number(step[1]) - 1
-    totals[bolt] += eighths(step[2..])
-    for distance, change in drum.per_eighth {
-      for other in Set.of([(bolt + distance) % count, (bolt + count - distance) % count]) {
-        tensions[other] += eighths(step[2..]) * change
-      }
-    }
+  for i, step in rows_under(report, "Step") {
+    (bolt, amount) = (number(step[1]) - 1, eighths(step[2..]))
+    expect number(step[0]) == i + 1
+    expect amount * stated_totals[bolt] > 0
+    expect amount.abs() <= 2 or stated_totals.any(total => 16 * amount.abs() <= total.abs())
 
+    totals[bolt] += amount
+    turn_bolt(drum, edit tensions, bolt, amount)
     expect tensions.all(tension => 0 < tension <= drum.limit)
   }
 
-  stated = rows_under(report, "Bolt")
   if report.contains("No turns are needed") {
     expect totals == List.filled(count, 0)
   } else {
-    expect stated.map(row => eighths(row[1..])) == totals
+    expect stated.map(row => number(row[0])) == List.filled_by(count, bolt => bolt + 1)
+    expect stated_totals == totals
+    expect stated.map(row => Tension(number(row[row.size - 2]))) == drum.tensions
     expect stated.map(row => number(row[row.size - 1])) == tensions
   }
 
   tensions
 }
 
-fn expect_tones(report: Str, sound: Sound) {
-  rows = rows_under(report, "Mode")
-  for i, tone in sound.tones {
-    (low, high) = (tone.low.to_fixed(2), tone.high.to_fixed(2))
-    beat = (tone.high - tone.low).to_fixed(2)
-    after = if tone.mode.diameters == 0 { "{low} -" } else { "{low} & {high} {beat}" }
-    expect rows[i].join(" ").ends_with(after)
+fn sound_of(drum: Drum, tensions: [Int]) -> Sound {
+  Membrane { diameter: drum.diameter_inches, density: drum.grams_per_square_meter }.sound(tensions)
+    else panic("the head is taut")
+}
+
+// Checks the whole table of tones, which has two columns for each of these sounds.
+fn expect_tones(report: Str, sounds: [Sound]) {
+  var expected: List<Text> = ["(0,1)", "(1,1)", "(2,1)", "(0,2)", "(3,1)"]
+  for sound in sounds {
+    for i, tone in sound.tones {
+      (low, high) = (tone.low.to_fixed(2), tone.high.to_fixed(2))
+      beat = (tone.high - tone.low).to_fixed(2)
+      expected[i].add(if tone.mode.diameters == 0 { " {low} -" } else { " {low} & {high} {beat}" })
+    }
   }
+
+  expect rows_under(report, "Mode").map(row => row.join(" ")) == expected
 }
 
 test "the printed steps are safe, add up, and give the printed tones" (
@@ -92,15 +112,14 @@ test "the printed steps are safe, add up, and give the printed tones" (
 
   // The textbook's formula, for a radius of 0.2032 m and 0.3 kg on each square meter.
   needed = 0.3 * (2.0 * 3.14159265 * 0.2032 * F64(target) / 2.40482556).powi(2)
-  if needed > F64(drum.limit) { expect report.contains("Refused") }
+  expect report.contains("Refused: this pitch needs") == (needed > F64(drum.limit))
   if report.contains("Refused") {
     expect not report.contains("/8")
     return
   }
 
-  sound = Membrane { diameter: 16.0, density: 300.0 }.sound(follow_steps(drum, report))
-    else panic("a tuned head is taut")
-  expect_tones(report, sound)
+  sound = sound_of(drum, follow_steps(drum, report))
+  expect_tones(report, [sound_of(drum, tensions), sound])
 
   // One eighth adds at most 146 / 6 N/m to the mean.
   expect ((sound.pitch() / F64(target)).powi(2) - 1.0).abs() * needed < 146.0 / 6.0 + 0.01
