@@ -1,6 +1,8 @@
 // These tests follow the printed steps as a tuner would, with their own arithmetic, and compare
 // what happens with what the report promised.
-import ./corps { Corps }
+import math { pi }
+import random
+import ./corps { Corps, Name }
 import ./head { Tension }
 import ./membrane { Membrane }
 
@@ -123,4 +125,167 @@ test "the printed steps are safe, add up, and give the printed tones" (
 
   // One eighth adds at most 146 / 6 N/m to the mean.
   expect ((sound.pitch() / F64(target)).powi(2) - 1.0).abs() * needed < 146.0 / 6.0 + 0.01
+}
+
+fn textbook_pitch(drum: Drum, tension: F64) -> F64 {
+  speed = (1000.0 * tension / drum.grams_per_square_meter).sqrt()
+  2.404825557695773 * speed / (pi * 0.0254 * drum.diameter_inches)
+}
+
+fn mean(values: [Int]) -> F64 { F64(values.sum()) / F64(values.size) }
+
+fn interval(upper: F64, lower: F64) -> F64 { 1200.0 * (upper / lower).log2() }
+
+fn decimal(word: Str) -> F64 { word.to_float() else panic("not a number: {word}") }
+
+fn is_overtightened(drum: Drum) -> Bool { drum.tensions.any(tension => tension > drum.limit) }
+
+// Checks one drum's section and its row of the summary. Returns its new pitch, unless it's refused.
+fn follow_drum(drum: Drum, target: F64, section: Str, summary: [Text]) -> F64? {
+  expect section.starts_with("{drum.name}: {target.to_fixed(2)} Hz ==\n")
+  expect summary[..2].join(" ") == "{drum.name} {target.to_fixed(2)}"
+
+  now = sound_of(drum, drum.tensions)
+  needed = (target / textbook_pitch(drum, 1.0)).powi(2)
+  is_too_high = needed > F64(drum.limit) + 1.0e-6  // A lowered pitch can be the limit's own.
+  expect section.contains("Refused: bolt") == is_overtightened(drum)
+  expect section.contains("Refused: this pitch needs {needed.ceil()} N/m")
+    == (is_too_high and not is_overtightened(drum))
+  if section.contains("Refused") {
+    expect not section.contains("/8") and summary[2..] == ["refused"]
+    expect_tones(section, [now])
+    return none
+  }
+
+  after = sound_of(drum, follow_steps(drum, section))
+  expect_tones(section, [now, after])
+
+  var changes = List.filled(drum.tensions.size, 0)
+  turn_bolt(drum, edit changes, 0, 1)
+  one_eighth = interval(textbook_pitch(drum, needed + mean(changes)), target)
+  reached = after.tones[0].low
+  off = interval(reached, target)
+  expect off.abs() <= one_eighth.clamp(3.0, 50.0)
+
+  worst_beat = after.tones.map(tone => tone.high - tone.low).max() else panic("there are tones")
+  expect summary[2] == reached.to_fixed(2) and (decimal(summary[3]) - off).abs() <= 0.05
+  expect summary[4] == worst_beat.to_fixed(2)
+  expect number(summary[5]) == rows_under(section, "Step").size
+  reached
+}
+
+// The median of the snares that have a say, each taken at its mean tension.
+fn snares_median(band: Corps) -> F64 {
+  var pitches = band.drums
+    .filter(drum => drum.kind is :snare and not is_overtightened(drum))
+    .map(drum => textbook_pitch(drum, mean(drum.tensions)))
+    .sorted_by(pitch => pitch)
+  while pitches.size > 2 { pitches = copy pitches[1..pitches.size - 1] }
+  (pitches[0] + pitches[pitches.size - 1]) / 2.0
+}
+
+data Followed { refused: List<Text> = [], lowered_for: Text? = none }
+
+// Checks the whole report for a corps whose pitches are in Hz, and whose names are single words.
+fn follow_corps(band: Corps) -> Followed {
+  results = matching.tune_corps(band)
+  report = describe_corps(results)
+  sections = report.split_text("== ").list()[1..]
+  expect sections.size == band.drums.size + 1
+  closing = sections[band.drums.size]
+  summary = rows_under(closing, "Drum")
+  expect summary.size == band.drums.size
+
+  weakest = band.drums.first_where(drum => closing.contains("lowered so that {drum.name} can"))
+  var followed = Followed {}, snare_pitches = List<F64>()
+  for i, drum in band.drums {
+    // The report rounds its targets, so this takes the exact one and checks it.
+    target = results.verdicts[i].target
+    if (drum.pitch else band.snare_pitch) is some(:hertz(asked)) {
+      expect target == asked
+    } else if weakest is some(weak) {
+      expect sound_of(weak, weak.tensions).pitch() <= target < snares_median(band)
+    } else {
+      expect (target - snares_median(band)).abs() < 1.0e-6
+    }
+
+    match follow_drum(drum, target, sections[i], summary[i]) {
+      some(reached) => if drum.kind is :snare { snare_pitches.push(reached) }
+      none => followed.refused.push(drum.name)
+    }
+  }
+
+  if snare_pitches.sorted_by(pitch => pitch) is [lowest, .., highest] {
+    expect closing.contains("snares beat {(highest - lowest).to_fixed(2)} times a second")
+  } else {
+    expect not closing.contains("snares beat")
+  }
+
+  if weakest is some(weak) { followed.lowered_for = Text(weak.name) }
+  followed
+}
+
+// An uneven snare near a pitch, with its own size, mass and bolts. Its limit is some way above its
+// tightest bolt, and `room` says how far, as a share of the tension.
+fn random_snare(edit rng: random.Rng, name: Name, pitch: Int, room: F64 = 0.6) -> Drum {
+  (count, own) = (rng.between(3, 10), rng.between(100, 400))
+  spread: List<Int> = [own, rng.below(own / 3), rng.below(own / 10)]
+  var drum = Drum {
+    name,
+    kind: :snare,
+    diameter_inches: F64(rng.between(12, 15)),
+    grams_per_square_meter: F64(rng.between(380, 500)),
+    limit: 1,
+    tensions: List.filled(count, 1),
+    per_eighth: spread.first_items(count / 2 + 1).map(change => head.Change(change)),
+    pitch: none,
+  }
+
+  tension = (F64(pitch) / textbook_pitch(drum, 1.0)).powi(2)
+  drum.tensions = List.filled_by(count, _ => whole(tension) + rng.between(-400, 400))
+  drum.limit = (drum.tensions.max() else panic("there are bolts")) + whole(room * tension)
+  drum
+}
+
+fn whole(amount: F64) -> Int {
+  amount.round().to_int() else panic("the amount is a tension")
+}
+
+// Three snares near 550 Hz, and a tenor among them that has a long way to go.
+fn random_drums(edit rng: random.Rng) -> List<Drum> {
+  names: List<Name> = ["First", "Second", "Third"]
+  var drums = names.map(name => random_snare(edit rng, name, rng.between(530, 570)))
+  tenor = Drum { ..random_snare(edit rng, "Tenor", 450), kind: :tenor, pitch: :hertz(300.0) }
+  drums.insert(rng.below(4), tenor)
+  drums
+}
+
+test "every drum's steps bring it to its pitch, and the snares to their median" (seed: u16) {
+  var rng = random.new(seed), drums = random_drums(edit rng)
+  if seed % 2 == 1 { drums.push(random_snare(edit rng, "Fourth", 500)) }
+  expect follow_corps(Corps { snare_pitch: none, drums }) == Followed {}
+}
+
+test "every snare's steps bring it to a pitch that was lowered for the weakest" (seed: u16) {
+  var rng = random.new(seed), drums = random_drums(edit rng)
+  drums.insert(rng.below(5), random_snare(edit rng, "Weak", 500, room: 0.01))
+  drums.insert(rng.below(6), random_snare(edit rng, "Weakest", 470, room: 0.0))
+  expect follow_corps(Corps { snare_pitch: none, drums }) == Followed { lowered_for: "Weakest" }
+}
+
+test "refused drums get no steps, and the others' steps are still their own" (seed: u16) {
+  var rng = random.new(seed), drums = random_drums(edit rng)
+  drums.insert(rng.below(2), random_snare(edit rng, "Over", 600, room: -0.001))
+  drums.insert(2 + rng.below(4), random_snare(edit rng, "Weak", 500, room: 0.01))
+  expect follow_corps(Corps { snare_pitch: :hertz(560.0), drums })
+    == Followed { refused: ["Over", "Weak"] }
+  expect follow_corps(Corps { snare_pitch: none, drums })
+    == Followed { refused: ["Over"], lowered_for: "Weak" }
+}
+
+test "a snare that's even and alone is told that it needs no turns" {
+  var rng = random.new(1), drum = random_snare(edit rng, "Even", 550)
+  drum.tensions = List.filled(drum.tensions.size, drum.tensions[0])
+  expect follow_corps(Corps { snare_pitch: none, drums: [drum] }) == Followed {}
+  expect printed_for(drum).contains("\n\nNo turns are needed.\n\n")
 }
