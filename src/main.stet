@@ -28,6 +28,20 @@ fn report_error(exit_code: u8, message: Str) -> u8 {
 }
 
 fn main() -> u8 {
+  // No report is printed unless the whole file was accepted.
+  claim before io.with_stdout(_) { corps.read_corps returned _ }
+
+  // Once the drums are worked out, exit code 0 means that all were tuned, and 1 that one wasn't.
+  claim every matching.tune_corps(_) returned done {
+    if done.verdicts.all(verdict => verdict.outcome is :tuned(_)) {
+      result is 0 | 3
+    } else {
+      result is 1 | 3
+    }
+  }
+
+  claim (result == 3) == (io.with_stdout failed _)
+
   options = cli.read<Options>("drumhead") catch e { return cli.report(e) }
   input = read_input(options.file) catch e { return report_error(exit_bad_input, "{e}") }
   band = corps.read_corps(input) catch e { return report_error(exit_bad_input, e.message) }

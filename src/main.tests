@@ -98,6 +98,16 @@ test "notes follow the band's reference" with scenarios {
   })
 }
 
+test "a snare_pitch follows the band's reference, and leaves a tenor its own note" with scenarios {
+  with_tool(() => {
+    snare = tenor.replace(`"tenor", "pitch": "A3"`, `"snare"`).replace("Tenor", "Snare")
+    file = "\{\"a4_hz\": 480, \"snare_pitch\": \"Bb3\", \"drums\": [{snare}, {tenor}]}"
+    result = run_command("", input: file)
+    expect result.exit_code == 0 and result.stdout.starts_with("== Snare: Bb3, 254.27 Hz ==")
+    expect result.stdout.contains("== Tenor: A3, 240.00 Hz ==")
+  })
+}
+
 test "the summary says how well the snares match, and which one held them down" with scenarios {
   with_tool(() => {
     snare = tenor.replace(`"tenor", "pitch": "A3"`, `"snare"`)
@@ -164,6 +174,11 @@ test "a mistake in the file is named, and nothing is printed" with scenarios {
       "[20, 60",
       `"drums[0].per_eighth": must begin with the turned bolt, which changes most`,
     )
+    expect_rejected_edit(
+      "20]",
+      "60, 0, -61]",
+      `"drums[0].per_eighth": must begin with the turned bolt, which changes most`,
+    )
     expect_rejected_edit("20]", "-30]", `"drums[0]": per_eighth must raise the mean tension`)
     expect_rejected_edit(
       "20]",
@@ -173,10 +188,61 @@ test "a mistake in the file is named, and nothing is printed" with scenarios {
   })
 }
 
-test "a missing file, and help" with scenarios {
+// Each number in the file, with the text that it has in the sample and its range in NOTES.md.
+table Ranged | from: Str | path: Str                         | low: Int | high: Int {
+  a4         | "440"     | "a4_hz"                           | 1        | 20_000
+  pitch      | `"A3"`    | "drums[0].pitch"                  | 1        | 20_000
+  diameter   | "16"      | "drums[0].diameter_inches"        | 1        | 1000
+  mass       | "300"     | "drums[0].grams_per_square_meter" | 1        | 100_000
+  limit      | "6000"    | "drums[0].limit"                  | 1        | 1_000_000
+  tension    | "3950"    | "drums[0].tensions[3]"            | 1        | 1_000_000
+  change     | "60, 20"  | "drums[0].per_eighth"             | 1        | 100_000
+}
+
+fn Ranged.run_with(self, value: Int) -> CommandResult {
+  file = "\{\"a4_hz\": 440, \"drums\": [{tenor}]}"
+  run_command("", input: file.replace(@from, "{value}"))
+}
+
+test "a number is accepted at both ends of its range, and not beyond them" with scenarios {
+  field = each(Ranged.all)
+  with_tool(() => {
+    for value in [field.low, field.high] {
+      result = field.run_with(value)
+      expect result.stderr == "" and result.stdout.contains("== Summary ==")
+    }
+
+    for value in [field.low - 1, field.high + 1] {
+      result = field.run_with(value)
+      expect result.exit_code == 2 and result.stdout == "" and result.stderr.contains(field.path)
+    }
+  })
+}
+
+test "one unclear limit rejects the whole file, and no limit is guessed" with scenarios {
+  with_tool(() => {
+    (limit, problem) = each(
+      (`6000, "limit": 9000`, "appears twice"),
+      ("6000.5", "must be a whole number"),
+      ("null", "is null"),
+    )
+    other = tenor.replace("Tenor", "Other").replace("6000", limit)
+    expect_rejected(corps_of([tenor, other]), "\"drums[1].limit\": {problem}")
+  })
+}
+
+test "a file that isn't UTF-8 is rejected" with scenarios {
+  with_tool(() => {
+    expect run_command("", input: [0xff, 0xfe, '{', 0])
+      == CommandResult { exit_code: 2, stderr: "drumhead: the file isn't UTF-8\n" }
+  })
+}
+
+test "a missing file, an unknown option, and help" with scenarios {
   with_tool(() => {
     expect run_command("x")
       == CommandResult { exit_code: 2, stderr: "drumhead: \"x\": no such file or folder\n" }
+    expect run_command("--loud").exit_code == 2
     expect run_command("--help").stdout.contains("usage")
   })
 }

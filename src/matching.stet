@@ -22,7 +22,8 @@ spec fn Meeting.is_lowered_for(self, snare: Drum) -> Bool {
   @lowered_for is some(name) and name == snare.name and tune_drum(snare, @pitch) is :tuned(_)
 }
 
-pub fn tune_corps(corps: Corps) -> Results {
+// It may use no clock or other port, so the same corps always gets the same turns.
+pub fn tune_corps(corps: Corps) -> Results uses nothing {
   // Each drum is tuned to its target, whatever happens to the others.
   claim result.verdicts.size == corps.drums.size
   claim every i, verdict in result.verdicts {

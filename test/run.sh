@@ -49,6 +49,12 @@ expect_text out 'tuned snares beat 0.'
 snares 1 96 > many_bolts.json
 expect_exit 0 "$PROGRAM" many_bolts.json
 
+# Half a sequence mustn't pass for a whole one.
+if [ -w /dev/full ]; then
+  expect_exit 3 sh -c '"$0" "$1" > /dev/full' "$PROGRAM" "$example"
+  expect_text err 'the output is incomplete'
+fi
+
 expect_exit 2 "$PROGRAM" missing
 expect_text err 'no such file or folder'
 
