@@ -85,3 +85,14 @@ test "the snares come down to one that has no room to be turned" {
   results = tune_all([snare("A", 30_000), jammed, snare("C", 30_000)])
   expect meet_near(results, 3, 501.78) and results.snares_lowered_for == "Jammed"
 }
+
+test "a snare that's just sharp, and can only come down too far, brings the others with it" {
+  sharp = Drum {
+    ..snare("Sharp", 30_000, 30_300),
+    tensions: [30_250, 30_130, 29_730, 29_730, 30_300, 30_050],
+    per_eighth: [600, 50, -57, -3],
+  }
+
+  results = tune_all([sharp, snare("B", 29_748)])
+  expect meet_near(results, 2, 552.49) and results.snares_lowered_for == "Sharp"
+}

@@ -22,7 +22,7 @@ pub data Tuning { plan: Plan, sound: Sound }
 pub type Refusal =
   | already_beyond_limit
   | needs_more_than_limit
-  | out_of_reach(nearest: F64?)  // the nearest pitch that safe steps were found for
+  | out_of_reach(nearest: F64?)  // the search's nearest pitch, or if it found none, the head's own
 
 pub type Outcome = tuned(Tuning) | refused(Refusal)
 
@@ -51,10 +51,10 @@ pub fn tune(head: Head, membrane: Membrane, target: F64) -> Outcome {
   unturned = plan.start(head) else return :refused(:already_beyond_limit)
   if target > highest_pitch(head, membrane) { return :refused(:needs_more_than_limit) }
 
-  var misses = List<F64>()
+  var missed: F64? = none
   if nearest_tuning(unturned, membrane, target) is some(tuning) {
     if is_on_pitch(head, membrane, tuning.sound.pitch(), target) { return :tuned(tuning) }
-    misses.push(tuning.sound.pitch())
+    missed = tuning.sound.pitch()
   }
 
   // The search tries to even the head out, which may not be safe at the limit. Leaving it alone is.
@@ -63,10 +63,11 @@ pub fn tune(head: Head, membrane: Membrane, target: F64) -> Outcome {
       return :tuned(Tuning { plan: unturned, sound })
     }
 
-    misses.push(sound.pitch())
+    // The search's pitch comes first, since the snares may be able to come down to it.
+    missed = missed else sound.pitch()
   }
 
-  :refused(:out_of_reach(misses.min_by(pitch => cents_off(pitch, target))))
+  :refused(:out_of_reach(missed))
 }
 
 // The plan starts from this head and goes straight to its totals in small steps, and the sound is
