@@ -76,6 +76,11 @@ test "a refused drum gets a reason and no turns, and the others still get theirs
         + "Slacken the head, and measure it again.",
     )
     expect_refused(
+      tenor.replace("3950", "6001"),
+      "bolt 4 is at 6001 N/m, which is beyond the limit of 6000 N/m.\n"
+        + "Slacken the head, and measure it again.",
+    )
+    expect_refused(
       tenor.replace("6000", "4095"),
       "no way was found to reach this pitch in whole eighths, with the head taut\n"
         + "and every bolt within the limit of 4095 N/m. The nearest was 219.07 Hz.",
@@ -156,6 +161,7 @@ test "a mistake in the file is named, and nothing is printed" with scenarios {
       `Tenor\u001b[2J`,
       `"drums[0].name": must be one line of text that isn't blank`,
     )
+    expect_rejected_edit("Tenor", " ", `"drums[0].name": must be one line of text that isn't blank`)
     expect_rejected_edit(
       "tensions",
       "tension",
@@ -183,6 +189,11 @@ test "a mistake in the file is named, and nothing is printed" with scenarios {
     expect_rejected_edit(
       "20]",
       "20, 5, 2, 1]",
+      `"drums[0]": per_eighth goes further than the opposite bolt`,
+    )
+    expect_rejected_edit(
+      `20], "tensions": [4050, `,
+      `20, 5, 2], "tensions": [`,
       `"drums[0]": per_eighth goes further than the opposite bolt`,
     )
   })

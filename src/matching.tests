@@ -96,3 +96,22 @@ test "a snare that's just sharp, and can only come down too far, brings the othe
   results = tune_all([sharp, snare("B", 29_748)])
   expect meet_near(results, 2, 552.49) and results.snares_lowered_for == "Sharp"
 }
+
+test "of many weak snares, the weakest sets the pitch" {
+  weak = List.filled_by(10, i => snare("Weak {i}", 25_000 - 500 * i, 25_300 - 500 * i))
+  results = tune_all(weak + List.filled_by(11, i => snare("Strong {i}", 26_000)))
+  expect meet_near(results, 21, results.verdicts[0].target)
+  expect results.snares_lowered_for == "Weak 9"
+}
+
+test "the pitch is lowered again if another snare's eighths jump over it" {
+  // This one can be at 30,000 or 25,000 N/m, and at nothing between.
+  coarse = Drum {
+    ..snare("Coarse", 30_000),
+    tensions: List.filled(3, 30_000),
+    per_eighth: [5000, 5000],
+  }
+
+  results = tune_all([snare("A", 30_000), snare("Weak", 27_000, 27_200), coarse])
+  expect meet_near(results, 3, 507.38) and results.snares_lowered_for == "Coarse"
+}

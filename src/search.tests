@@ -19,6 +19,11 @@ test "the ceiling comes before the aim" {
   expect best_totals(low, Goal { aim: 1500.0, leeway: 10.0, ceiling: 1000 }) == [2, 2, 2, 2]
 }
 
+test "keeping every bolt taut comes before the aim" {
+  low = Head { tensions: [100, 100, 100, 100], limit: 2000, per_eighth: [50] }
+  expect best_totals(low, Goal { aim: 5.0, leeway: 10.0, ceiling: 2000 }) == [-1, -1, -1, -1]
+}
+
 // Returns the best of all the totals from -4 to 4 on five bolts.
 fn best_of_all(search: Search) -> Candidate {
   var best = search.judge([0; 5])

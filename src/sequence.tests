@@ -24,6 +24,11 @@ test "a bolt waits until its neighbor has been loosened" {
   expect steps_for(head, [2, -1, 0, 0]) == [(1, -1), (0, 2)]
 }
 
+test "a bolt takes part of its turn if that's all there's room for" {
+  head = Head { tensions: [900, 990, 800, 800], limit: 1000, per_eighth: [50, 10] }
+  expect steps_for(head, [2, -1, 0, 0]) == [(0, 1), (1, -1), (0, 1)]
+}
+
 test "a very long way takes larger steps" {
   head = Head { tensions: [1, 1, 1], limit: 1_000_000, per_eighth: [1] }
   expect steps_for(head, [999_999, 0, 0]) == List.filled(16, (0, 62_499)) + [(0, 15)]

@@ -125,3 +125,19 @@ test "if no safe turns are found, the nearest pitch is the one that the head has
   expect tune(jammed, tenor, tenor.even_pitch(25_987.0)) is :refused(:out_of_reach(some(nearest)))
     and cents_above(nearest, tenor.even_pitch(25_828.0)).abs() < 0.1
 }
+
+test "the pitch comes before the beats" {
+  // An eighth on every bolt would keep this head even, but would go far past the pitch.
+  even = Head { tensions: List.filled(8, 25_100), limit: 27_100, per_eighth: [600, 90, -24, -5] }
+  expect not tuned(even, tenor.even_pitch(25_000.0)).plan.steps.is_empty()
+}
+
+test "if the best totals have no safe order, others are tried that leave more room" {
+  tight = Head {
+    tensions: [24_145, 24_096, 24_119, 24_106, 24_131, 24_144],
+    limit: 24_145,
+    per_eighth: [600, 104, 1, -49],
+  }
+
+  expect tune(tight, Membrane { diameter: 13.0, density: 450.0 }, 532.5) is :tuned(_)
+}
