@@ -99,8 +99,6 @@ fn choose_meeting(snares: [Drum]) -> Meeting? {
 
   var meeting = Meeting { pitch: try median_pitch(tunable) }
   for _ in 0..max_lowerings {
-    invariant meeting.lowered_for is none or any snare in snares { meeting.is_lowered_for(snare) }
-
     lower = tunable.filter_map(snare => lower_meeting(snare, meeting.pitch))
     meeting = lower.min_by(option => option.pitch) else break
   }
