@@ -21,8 +21,8 @@
 ## Other rules
 - The tension along the rim varies in a straight line from each bolt to the next, and a turn has the
   same effect on every bolt and at every tension.
-- A step is at most a quarter turn. If a bolt needs more than four whole turns, the drum's steps are
-  up to a sixteenth of that bolt's total.
+- A step is at most a quarter turn, or a sixteenth of the drum's largest total if that's more. So
+  steps only grow once a bolt needs six whole turns.
 - Steps cross the head in passes. If that can't be done safely, they're half the size, and each pass
   goes from the tightest bolt to the loosest.
 - A bolt is only ever turned in the direction of its total.

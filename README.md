@@ -51,23 +51,41 @@ for that, multiply the mass by (printed pitch now / pitch that you hear)².
 
 ## What's proved, and what's tested
 
-Proved, for every drum, taking `per_eighth` as exactly what a turn does:
-- After every step of a plan, every bolt's tension is above 0 and within the limit. Each step is
-  tested as it's added, and there's no other way to add one.
+The proofs take `per_eighth` as exactly what a turn does. They start once the file has been read, and
+stop before the results are put into words. They cover the runs that finish, and don't rule out a
+crash.
+
+Proved, for every drum, from its own tensions, limit, `per_eighth`, size and mass:
 - Every step is a whole number of eighths, and each bolt's steps add up exactly to its total.
-- The predicted tones are computed from exactly the tensions that the steps end with.
-- A pitch above that of the head with every bolt at its limit is refused, as is a head that's beyond
-  its limit already. The formula for that pitch is only tested.
+- A bolt is only turned in the direction of its total. A step is at most a quarter turn, or a
+  sixteenth of the drum's largest total if that's more.
+- The predicted tones are computed from exactly the tensions that the steps end with. That the
+  solver gets them right is only tested.
+- A head is refused as beyond its limit exactly when one of its bolts is. Otherwise, a pitch is
+  refused as needing more than the limit exactly when it's above the pitch of that head with every
+  bolt at the limit. That pitch is the textbook's, to a millionth of a Hz. That no uneven head sounds
+  higher is only tested.
+- Those two refusals aside, a drum that's on pitch already is never refused.
 - A pitch that you ask for is the drum's target, all snares get the same target, and each drum's
   outcome depends only on that drum and its target. Turning a note into Hz is only tested.
+- If the snares are said to be lowered for one of them, you gave no `snare_pitch`, and that one is
+  tuned. Their median, and how far it's lowered, are only tested.
+- No report is printed for a file that was rejected. Once a report is printed in full, the exit code
+  is 0 if every drum was tuned, and 1 if not.
 
-Checked on every run: a drum that's given turns ends within 3 cents of its target, or within what one
-eighth on one bolt does if that's more, and never more than 50 cents off.
+Checked on every run, with a proof that no turns are given without passing:
+- After every step, every bolt's tension is above 0 and within the limit. A step that fails isn't
+  added.
+- The drum's predicted pitch ends within 3 cents of its target, or within what one eighth on one
+  bolt does if that's more, and never more than 50 cents off. A drum that fails is refused. What one
+  eighth adds to the mean tension is only tested, but the 50 cents doesn't depend on it.
 
 Only tested:
 - The tones, against published values and against a second solver that uses another method, to
-  0.001 Hz. They haven't been compared with a real drum.
+  0.001 Hz, and where an uneven head goes slack. They haven't been compared with a real drum.
 - That the search finds the best totals, against trying them all on small drums, and that it finds
-  a safe order when there's room. It can miss either, most likely right at the limit.
-- Reading the file and printing the report. One test follows the printed steps with its own
-  arithmetic, and checks the limit, the totals and the tones.
+  a safe order, which crosses the head, when there's room. It can miss either, most likely right at
+  the limit, so a pitch that's refused as out of reach isn't proved to be.
+- Reading the file and printing the report. Tests follow the printed steps with their own
+  arithmetic, for single drums and for whole corps with lowered and refused snares. They check the
+  limit, each step's size and direction, the totals, the tones and the summary.
