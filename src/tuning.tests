@@ -141,3 +141,33 @@ test "if the best totals have no safe order, others are tried that leave more ro
 
   expect tune(tight, Membrane { diameter: 13.0, density: 450.0 }, 532.5) is :tuned(_)
 }
+
+const snare = Membrane { diameter: 14.0, density: 450.0 }
+
+test "a head whose best totals have no safe order is brought down by others" {
+  near = Head {
+    tensions: [27_948, 27_520, 27_482, 27_965, 27_495, 27_743],
+    limit: 27_965,
+    per_eighth: [300, 92, 14, -21],
+  }
+
+  far = Head {
+    tensions: [35_990, 35_982, 35_977, 35_987, 35_981, 35_977, 35_986, 35_991, 35_976, 35_982],
+    limit: 35_991,
+    per_eighth: [150, 36, 9, -10],
+  }
+
+  (tight, target) = each((near, 531.22), (far, 584.67))
+  expect tune(tight, snare, target) is :tuned(_)
+}
+
+test "a clean head at its limit is still clean once it's brought down" {
+  tight = Head {
+    tensions: [21_907, 21_932, 21_927, 21_956, 21_966, 21_910, 21_962, 21_914],
+    limit: 21_966,
+    per_eighth: [600, 126, 40, -37],
+  }
+
+  expect tune(tight, snare, 470.55) is :tuned(done)
+    and done.sound.tones.all(tone => tone.beat() < 1.0)
+}
