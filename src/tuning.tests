@@ -1,4 +1,6 @@
 import random
+import ./cost { Cost }
+import ./plan { Step }
 
 const tenor = Membrane { diameter: 16.0, density: 300.0 }
 
@@ -170,4 +172,66 @@ test "a clean head at its limit is still clean once it's brought down" {
 
   expect tune(tight, snare, 470.55) is :tuned(done)
     and done.sound.tones.all(tone => tone.beat() < 1.0)
+}
+
+// One bolt is at the limit, and the others are so near it that loosening one can pull another past.
+fn cramped_head(edit rng: random.Rng) -> Head {
+  count = 2 * rng.between(3, 5)
+  backlash = rng.between(5, 35)
+  drops = List.filled_by(count, _ => rng.below(3 * backlash))
+  least = drops.min() else panic("there are bolts")
+  var per_eighth: List<head.Change> = [300, rng.between(30, 110), rng.below(30)]
+  per_eighth.grow_to(rng.between(3, count / 2), 0)
+  per_eighth.push(-backlash)
+  Head { tensions: drops.map(drop => 30_000 + least - drop), limit: 30_000, per_eighth }
+}
+
+fn loosened(take plan: Plan, bolt: Size) -> Plan? {
+  if plan.try_step(Step { bolt, eighths: -1 }) { plan } else { none }
+}
+
+test "a pitch that some safe steps lead down to isn't refused, however cramped the head is" {
+  var rng = random.new(each(0..300))
+  cramped = cramped_head(edit rng)
+  var walk = plan.start(cramped) else panic("the head is within its limit")
+  for _ in 0..rng.between(4, 60) {
+    _ = walk.try_step(Step { bolt: rng.below(cramped.bolt_count()), eighths: -1 })
+  }
+
+  there = snare.sound(walk.tensions) else panic("the head is taut")
+  expect tune(cramped, snare, there.pitch()) is :tuned(_)
+}
+
+// Returns a plan for all the totals that this many safe eighths of loosening can lead to.
+fn every_way_down(head: Head, eighths: Int) -> List<Plan> {
+  var ways: List<Plan> = [plan.start(head) else panic("the head is within its limit")]
+  for _ in 0..eighths {
+    var further = Map<List<Int>, Plan>()
+    for way in ways {
+      for bolt in 0..head.bolt_count() {
+        if loosened(way, bolt) is some(next) { further[next.totals] = next }
+      }
+    }
+
+    ways = further.values()
+  }
+
+  ways
+}
+
+fn worst_beat(tensions: [Int]) -> F64 {
+  sound = snare.sound(tensions) else panic("the head is taut")
+  sound.tones.map(tone => tone.beat()).max() else panic("there are tones")
+}
+
+// The search can miss the very best totals, so this allows it one more beat a second.
+test "a cramped head is brought down about as cleanly as by the best of all the safe ways" {
+  var rng = random.new(each(0..300))
+  (cramped, eighths) = (cramped_head(edit rng), rng.between(2, 5))
+  aim = mean_tension(cramped.tensions) - F64(eighths) * cramped.mean_effect()
+  faults = Cost(cramped, aim)
+  ways = every_way_down(cramped, eighths)
+  best = ways.min_by(way => faults.at(way.totals).value) else return
+  expect tune(cramped, snare, snare.even_pitch(aim)) is :tuned(done)
+    and worst_beat(done.plan.tensions) < worst_beat(best.tensions) + 1.0
 }
