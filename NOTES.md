@@ -24,7 +24,7 @@
 - A step is at most a quarter turn, or a sixteenth of the drum's largest total if that's more. So
   steps only grow once a bolt needs six whole turns.
 - Steps cross the head in passes. If that can't be done safely, they're half the size, and each pass
-  goes from the tightest bolt to the loosest.
+  goes from the tightest bolt to the loosest. No sequence has more than 100 passes.
 - A bolt is only ever turned in the direction of its total.
 - A pitch within the limit is still refused if no safe whole eighths are found that reach it. The
   refusal gives the nearest pitch that the search found, or if it found none, the head's pitch now.

@@ -32,13 +32,6 @@ pub fn Head.mean_effect(self) -> F64 {
   F64(List.filled_by(@bolt_count(), bolt => Int(@effect(0, bolt))).sum()) / F64(@bolt_count())
 }
 
-// Returns the most that tightening a bolt by one eighth takes off another, by rocking the hoop.
-pub fn Head.largest_backlash(self) -> Int {
-  var largest = 0
-  for change in @per_eighth { largest = max(largest, -change) }
-  largest
-}
-
 // Changes `tensions` as a turn of one bolt does. Negative eighths loosen it.
 pub fn Head.apply_turn(self, edit tensions: List<Int>, turned: Size, eighths: Int) {
   claim tensions.size == (old tensions).size
@@ -57,5 +50,5 @@ test "a turn reaches both neighbors, across the first bolt too, and the far bolt
   var tensions = List.filled(6, 1000)
   head.apply_turn(edit tensions, 5, 2)
   expect tensions == [1040, 1000, 994, 1000, 1040, 1100]
-  expect head.mean_effect() == 14.5 and head.largest_backlash() == 3
+  expect head.mean_effect() == 14.5
 }

@@ -74,7 +74,7 @@ test "the snares aren't lowered for one that would be refused anyway" {
   expect meet_near(results, 2, 555.81) and results.snares_lowered_for is none
 }
 
-test "the snares come down to one that has no room to be turned" {
+test "the snares come down to one that has almost no room to be turned" {
   jammed = Drum {
     ..snare("Jammed", 21_000, 21_581),
     diameter_inches: 13.0,
@@ -86,7 +86,7 @@ test "the snares come down to one that has no room to be turned" {
   expect meet_near(results, 3, 501.78) and results.snares_lowered_for == "Jammed"
 }
 
-test "a snare that's just sharp, and can only come down too far, brings the others with it" {
+test "the snares aren't lowered for one at its limit that has a safe way to their median" {
   sharp = Drum {
     ..snare("Sharp", 30_000, 30_300),
     tensions: [30_250, 30_130, 29_730, 29_730, 30_300, 30_050],
@@ -94,7 +94,19 @@ test "a snare that's just sharp, and can only come down too far, brings the othe
   }
 
   results = tune_all([sharp, snare("B", 29_748)])
-  expect meet_near(results, 2, 552.49) and results.snares_lowered_for == "Sharp"
+  expect meet_near(results, 2, 554.79) and results.snares_lowered_for is none
+}
+
+test "a snare that's sharp, and can only come down too far, brings the others with it" {
+  // This one can be at 30,000 or 25,000 N/m, and the median is nearer the second.
+  sharp = Drum {
+    ..snare("Sharp", 30_000),
+    tensions: List.filled(3, 30_000),
+    per_eighth: [5000, 5000],
+  }
+
+  results = tune_all([sharp, snare("B", 27_000), snare("C", 27_000)])
+  expect meet_near(results, 3, 507.38) and results.snares_lowered_for == "Sharp"
 }
 
 test "of many weak snares, the weakest sets the pitch" {

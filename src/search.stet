@@ -3,7 +3,8 @@
 import random
 import ./cost { Cost, Estimate }
 import ./head { Head, mean_tension }
-import ./plan { Step }
+import ./plan { Plan, Step }
+import ./sequence
 
 const starts = 48
 
@@ -11,18 +12,21 @@ const starts = 48
 // hours.
 const max_sweeps = 100
 
+// Looking for an order is slow on such a head too, so a search does it at most this often.
+const max_orderings = 10_000
+
 // The seed is fixed so that the same drum always gets the same turns.
 const seed = 1
 
-// The mean tension should end within `leeway` of `aim`, and no bolt above `ceiling`.
-pub data Goal { aim: F64, leeway: F64, ceiling: Int }
+// The mean tension should end within `leeway` of `aim`.
+pub data Goal { aim: F64, leeway: F64 }
 
 type Search { head: Head, goal: Goal, cost: Cost, moves: List<List<Step>> }
 
 data Candidate {
   totals: List<Int>,
   tensions: List<Int>,
-  breach: Int,  // how far the bolts are above the ceiling or slack, added up
+  breach: Int,  // how far the bolts are above the limit or slack, added up
   miss: F64,    // how far the mean tension is outside its leeway
   cost: Estimate,
 }
@@ -32,17 +36,59 @@ fn Candidate.is_better_than(self, other: Candidate) -> Bool {
   (@breach, @miss, @cost.value) < (other.breach, other.miss, other.cost.value)
 }
 
-// Returns the best totals that it finds, which may fall short of the goal.
-pub fn best_totals(head: Head, goal: Goal) -> List<Int> {
-  search = Search { head, goal, cost: Cost(head, goal.aim), moves: list_moves(head.bolt_count()) }
-  ideal = search.cost.ideal_totals()
-  var best = search.descend(ideal.map(nearest_whole)), rng = random.new(seed)
+// Returns the best totals that it finds a safe order for, which may fall short of the goal.
+pub fn best_totals(unturned: Plan, goal: Goal) -> List<Int> {
+  search = Search(unturned.head, goal)
+
+  // Away from the limit all totals have an order, so it's much quicker not to check.
+  quick = search.best_allowed(_ => true)
+  is_usable = has_order(unturned, quick.totals)
+  if is_usable and quick.miss == 0.0 { return quick.totals }
+
+  // Near it, search again, and only pass through totals that have one.
+  var orderings = 0
+  careful = search.best_allowed(totals => {
+    orderings += 1
+    orderings <= max_orderings and has_order(unturned, totals)
+  })
+
+  if is_usable and not careful.is_better_than(quick) { quick.totals } else { careful.totals }
+}
+
+fn has_order(unturned: Plan, totals: [Int]) -> Bool {
+  sequence.arrange(copy unturned, totals) is not none
+}
+
+fn Search.new(head: Head, goal: Goal) -> Search {
+  Search { head, goal, cost: Cost(head, goal.aim), moves: list_moves(head.bolt_count()) }
+}
+
+// Returns the best that it finds of the totals that are allowed. Turning nothing always is.
+fn Search.best_allowed(self, allows: fn([Int]) -> Bool) -> Candidate {
+  ideal = @cost.ideal_totals()
+  var rng = random.new(seed)
+  var best = @descend(back_off(ideal.map(nearest_whole), allows, edit rng), allows)
   for _ in 1..starts {
-    found = search.descend(ideal.map(total => nearest_whole(total + rng.normal())))
+    start = ideal.map(total => nearest_whole(total + rng.normal()))
+    found = @descend(back_off(start, allows, edit rng), allows)
     if found.is_better_than(best) { best = found }
   }
 
-  best.totals
+  best
+}
+
+// Shrinks the totals by ever larger amounts, until they're allowed or nothing is left of them.
+fn back_off(take totals: List<Int>, allows: fn([Int]) -> Bool, edit rng: random.Rng) -> List<Int> {
+  var most = 1
+  while totals.any(total => total != 0) and not allows(totals) {
+    for edit total in totals {
+      total -= total.sign() * min(total.abs(), rng.between(most / 2, most))
+    }
+
+    most *= 2
+  }
+
+  totals
 }
 
 fn nearest_whole(total: F64) -> Int {
@@ -67,12 +113,12 @@ fn list_moves(bolt_count: Size) -> List<List<Step>> {
 }
 
 // Makes moves until none helps. The stride grows while they do, so a long way takes few sweeps.
-fn Search.descend(self, start: [Int]) -> Candidate {
+fn Search.descend(self, start: [Int], allows: fn([Int]) -> Bool) -> Candidate {
   var current = @judge(start), stride = 1
   for _ in 0..max_sweeps {
     var has_moved = false
     for move in @moves {
-      if @after_move(current, move, stride) is some(next) {
+      if @after_move(current, move, stride) is some(next) and allows(next.totals) {
         current = next
         has_moved = true
       }
@@ -108,7 +154,7 @@ fn Search.judge(self, totals: [Int]) -> Candidate {
 }
 
 fn Search.candidate(self, take totals: List<Int>, take tensions: List<Int>) -> Candidate {
-  breach = tensions.sum(tension => max(0, tension - @goal.ceiling) + max(0, 1 - tension))
+  breach = tensions.sum(tension => max(0, tension - @head.limit) + max(0, 1 - tension))
   mean = mean_tension(tensions)
   miss = max(0.0, (mean - @goal.aim).abs() - @goal.leeway)
   cost = @cost.at(totals)

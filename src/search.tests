@@ -1,3 +1,7 @@
+fn totals_for(head: Head, goal: Goal) -> List<Int> {
+  best_totals(plan.start(head) else panic("the head is within its limit"), goal)
+}
+
 test "stray turns are undone exactly" (strays: [Stray; 12]) {
   even = Head {
     tensions: List.filled(12, 30_000),
@@ -8,20 +12,19 @@ test "stray turns are undone exactly" (strays: [Stray; 12]) {
   var tensions = List.filled(12, 30_000)
   for bolt, stray in strays { even.apply_turn(edit tensions, bolt, stray) }
   uneven = Head { ..even, tensions: tensions.map(tension => head.Tension(tension)) }
-  expect best_totals(uneven, Goal { aim: 30_000.0, leeway: 100.0, ceiling: 40_000 })
-    == strays.map(stray => -stray)
+  expect totals_for(uneven, Goal { aim: 30_000.0, leeway: 100.0 }) == strays.map(stray => -stray)
 }
 
 type Stray = Int where -6 <= it <= 6
 
-test "the ceiling comes before the aim" {
-  low = Head { tensions: [900, 900, 900, 900], limit: 2000, per_eighth: [30, 5] }
-  expect best_totals(low, Goal { aim: 1500.0, leeway: 10.0, ceiling: 1000 }) == [2, 2, 2, 2]
+test "the limit comes before the aim" {
+  low = Head { tensions: [900, 900, 900, 900], limit: 1000, per_eighth: [30, 5] }
+  expect totals_for(low, Goal { aim: 1500.0, leeway: 10.0 }) == [2, 2, 2, 2]
 }
 
 test "keeping every bolt taut comes before the aim" {
   low = Head { tensions: [100, 100, 100, 100], limit: 2000, per_eighth: [50] }
-  expect best_totals(low, Goal { aim: 5.0, leeway: 10.0, ceiling: 2000 }) == [-1, -1, -1, -1]
+  expect totals_for(low, Goal { aim: 5.0, leeway: 10.0 }) == [-1, -1, -1, -1]
 }
 
 // Returns the best of all the totals from -4 to 4 on five bolts.
@@ -43,7 +46,7 @@ test "on small drums, trying every total finds nothing better" {
     per_eighth: [60, rng.below(30), rng.between(-8, 8)],
   }
 
-  goal = Goal { aim: F64(rng.between(3900, 4100)), leeway: 25.0, ceiling: small.limit }
-  search = Search { head: small, goal, cost: Cost(small, goal.aim), moves: [] }
-  expect not best_of_all(search).is_better_than(search.judge(best_totals(small, goal)))
+  goal = Goal { aim: F64(rng.between(3900, 4100)), leeway: 25.0 }
+  search = Search(small, goal)
+  expect not best_of_all(search).is_better_than(search.judge(totals_for(small, goal)))
 }

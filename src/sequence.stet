@@ -6,6 +6,10 @@ import ./plan { Plan, Step }
 const quarter_turn = 2
 const usual_passes = 16
 
+// With room for its steps, no head takes more than 63 passes. One that would take many more is
+// creeping between slack and the limit, and might take a million.
+const max_passes = 100
+
 // A bolt is only turned in the direction of its total, so one whose total is 0 isn't touched.
 pub spec fn never_backtracks(steps: [Step], totals: [Int]) -> Bool {
   every step in steps { is_part_of(step.eighths, totals.get(step.bolt) else 0) }
@@ -46,7 +50,7 @@ fn in_passes(take plan: Plan, totals: [Int], order: [Size], largest_step: Int) -
   claim if result is some(done) { done.totals == totals and done.head == (old plan).head }
   claim if result is some(done) { is_on_course(done, totals, largest_step) }
 
-  while plan.totals != totals {
+  for _ in 0..max_passes {
     invariant is_on_course(plan, totals, largest_step)
 
     steps_before = plan.steps.size
@@ -57,10 +61,11 @@ fn in_passes(take plan: Plan, totals: [Int], order: [Size], largest_step: Int) -
       turn_safely(edit plan, bolt, remaining.clamp(-largest_step, largest_step))
     }
 
-    if plan.steps.size == steps_before { return none }
+    if plan.totals == totals { return plan }
+    if plan.steps.size == steps_before { break }
   }
 
-  plan
+  none
 }
 
 // No step so far was too large or went the wrong way, and no bolt has passed its total.

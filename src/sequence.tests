@@ -70,3 +70,11 @@ test "if no turn rocks the hoop, a safe end always has a safe order" (
   for bolt, total in totals { head.apply_turn(edit end, bolt, total) }
   expect (arranged(head, totals) is not none) == end.all(tension => tension <= 1000)
 }
+
+test "an order that would creep on for more than 100 passes isn't given" {
+  // Turning two opposite bolts alike changes nothing, but there's only room for an eighth at a
+  // time.
+  head = Head { tensions: [5, 5, 5, 5], limit: 10, per_eighth: [4, 0, -4] }
+  expect arranged(head, [100, 0, 100, 0]) is not none
+  expect arranged(head, [2000, 0, 2000, 0]) is none
+}

@@ -112,14 +112,10 @@ fn nearest_tuning(unturned: Plan, membrane: Membrane, target: F64) -> Tuning? {
   needed = membrane.even_tension(target)
   flattest = target * (-leeway_share * tolerance_in_cents(head, membrane, target) / 1200.0).exp2()
   leeway = needed - membrane.even_tension(flattest)
-  var goal = Goal { aim: needed, leeway, ceiling: head.limit }, nearest: Tuning? = none
+  var goal = Goal { aim: needed, leeway }, nearest: Tuning? = none
   for _ in 0..max_attempts {
-    steps = sequence.arrange(copy unturned, search.best_totals(head, goal)) else {
-      // Where a turn pulls other bolts the opposite way, the last steps need room below the limit.
-      goal.ceiling -= head.largest_backlash()
-      continue
-    }
-
+    steps = sequence.arrange(copy unturned, search.best_totals(unturned, goal))
+      else panic("the search only gives totals that have an order")
     sound = membrane.sound(steps.tensions) else break
     if nearest is some(best) and not is_nearer(sound, best.sound, target) { break }
     nearest = Tuning { plan: steps, sound }
