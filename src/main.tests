@@ -96,6 +96,19 @@ test "a head that's slack in part has tones only after its turns" with scenarios
   })
 }
 
+test "a head that beats, and can't be turned, isn't told that it needs no turns" with scenarios {
+  with_tool(() => {
+    // Loosening either tight bolt would pull the other past the limit, and the rest can't come up.
+    jammed = tenor
+      .replace("[60, 20]", "[400, 0, 0, -10]")
+      .replace("4050, 3900, 3800, 3950, 4050, 3900", "6000, 5700, 5700, 6000, 5700, 5700")
+      .replace(`"A3"`, "261.9")
+    result = run_command("", input: corps_of([jammed]))
+    expect result.exit_code == 0 and not result.stdout.contains("/8")
+    expect not result.stdout.contains("No turns are needed")
+  })
+}
+
 test "notes follow the band's reference" with scenarios {
   with_tool(() => {
     output = run_command("", input: "\{\"a4_hz\": 480, \"drums\": [{tenor}]}").stdout
