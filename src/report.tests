@@ -289,3 +289,13 @@ test "a snare that's even and alone is told that it needs no turns" {
   expect follow_corps(Corps { snare_pitch: none, drums: [drum] }) == Followed {}
   expect printed_for(drum).contains("\n\nNo turns are needed.\n\n")
 }
+
+test "a head is told that it needs no turns exactly when it gets none and doesn't beat" {
+  var rng = random.new(each(0..40)), drum = random_snare(edit rng, "Alone", 550)
+  (base, wobble) = (drum.tensions[0], each(0, 30))
+  drum.tensions = drum.tensions.map(_ => Tension(base + rng.below(wobble + 1)))
+  report = printed_for(drum)
+  summary = rows_under(report, "Drum")[0]
+  (worst_beat, steps) = (summary[4], summary[5])
+  expect report.contains("No turns are needed") == (steps == "0" and worst_beat == "0.00")
+}
