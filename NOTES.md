@@ -29,7 +29,7 @@
 - A pitch within the limit is still refused if no safe whole eighths are found that reach it. The
   refusal gives the nearest pitch that the search found, or if it found none, the head's pitch now.
 - A head that's on pitch already is left as it is, beats and all, if no safe turns are found that
-  even it out and keep it on pitch.
+  even it out and keep it on pitch. The report says that it still beats.
 - A head that's so uneven that part of it is slack has no tones printed for now, but is still tuned.
 - A `snare_pitch` is never lowered. Without one, a snare that's beyond its limit has no say in the
   median, and the pitch is lowered only for a snare that can then be tuned.

@@ -106,6 +106,7 @@ test "a head that beats, and can't be turned, isn't told that it needs no turns"
     result = run_command("", input: corps_of([jammed]))
     expect result.exit_code == 0 and not result.stdout.contains("/8")
     expect not result.stdout.contains("No turns are needed")
+    expect result.stdout.contains("It still beats, but no safe turns were found that improve it.")
   })
 }
 

@@ -37,7 +37,7 @@ fn describe_drum(verdict: Verdict) -> List<Text> {
   match verdict.outcome {
     :refused(refusal) => paragraphs.push("Refused: {explain(refusal, drum, verdict.target)}\n")
     :tuned(tuning) => {
-      paragraphs.append(describe_plan(tuning.plan))
+      paragraphs.append(describe_turns(tuning))
       sounds.push(("after", tuning.sound))
     }
   }
@@ -73,9 +73,14 @@ fn explain(refusal: Refusal, drum: Drum, target: F64) -> Text {
   }
 }
 
-fn describe_plan(plan: Plan) -> List<Text> {
-  if plan.steps.is_empty() { return ["No turns are needed.\n"] }
-  [step_table(plan), bolt_table(plan)]
+fn describe_turns(tuning: Tuning) -> List<Text> {
+  if not tuning.plan.steps.is_empty() { return [step_table(tuning.plan), bolt_table(tuning.plan)] }
+  if hertz(worst_beat(tuning.sound)) == "0.00" { return ["No turns are needed.\n"] }
+  ["The head is on pitch. It still beats, but no safe turns were found that improve it.\n"]
+}
+
+fn worst_beat(sound: Sound) -> F64 {
+  sound.tones.map(tone => tone.beat()).max() else panic("a sound has tones")
 }
 
 fn step_table(plan: Plan) -> Text {
@@ -151,11 +156,10 @@ fn summary_table(verdicts: [Verdict]) -> Text {
 
 fn summarize(tuning: Tuning, target: F64) -> List<Text> {
   reached = tuning.sound.pitch()
-  worst = tuning.sound.tones.max_by(tone => tone.beat()) else panic("a sound has tones")
   [
     hertz(reached),
     cents(cents_above(reached, target)),
-    hertz(worst.beat()),
+    hertz(worst_beat(tuning.sound)),
     "{tuning.plan.steps.size}",
   ]
 }

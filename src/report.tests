@@ -59,7 +59,7 @@ fn follow_steps(drum: Drum, report: Str) -> List<Int> {
     expect tensions.all(tension => 0 < tension <= drum.limit)
   }
 
-  if report.contains("No turns are needed") {
+  if report.contains("No turns are needed") or report.contains("no safe turns were found") {
     expect totals == List.filled(count, 0)
   } else {
     expect stated.map(row => number(row[0])) == List.filled_by(count, bolt => bolt + 1)
@@ -167,9 +167,9 @@ fn follow_drum(drum: Drum, target: F64, section: Str, summary: [Text]) -> F64? {
   off = interval(reached, target)
   expect off.abs() <= one_eighth.clamp(3.0, 50.0)
 
-  worst_beat = after.tones.map(tone => tone.high - tone.low).max() else panic("there are tones")
+  fastest = after.tones.map(tone => tone.high - tone.low).max() else panic("there are tones")
   expect summary[2] == reached.to_fixed(2) and (decimal(summary[3]) - off).abs() <= 0.05
-  expect summary[4] == worst_beat.to_fixed(2)
+  expect summary[4] == fastest.to_fixed(2)
   expect number(summary[5]) == rows_under(section, "Step").size
   reached
 }
@@ -296,6 +296,6 @@ test "a head is told that it needs no turns exactly when it gets none and doesn'
   drum.tensions = drum.tensions.map(_ => Tension(base + rng.below(wobble + 1)))
   report = printed_for(drum)
   summary = rows_under(report, "Drum")[0]
-  (worst_beat, steps) = (summary[4], summary[5])
-  expect report.contains("No turns are needed") == (steps == "0" and worst_beat == "0.00")
+  (beat, steps) = (summary[4], summary[5])
+  expect report.contains("No turns are needed") == (steps == "0" and beat == "0.00")
 }
