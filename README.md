@@ -25,7 +25,8 @@ Mode (m,n) has m still lines across the head and n still circles, and (0,1) is t
 mode with lines is a pair of tones, which split and beat when the tension is uneven.
 
 It exits with 0 if every drum can be tuned, 1 if any was refused, 2 for bad input and 3 if output was
-lost. A refused drum gets a reason and no turns, and the others still get theirs.
+lost, or 141 if that's because a pipe was closed. A refused drum gets a reason and no turns, and the
+others still get theirs.
 
 ## The file
 
@@ -81,11 +82,15 @@ Checked on every run, with a proof that no turns are given without passing:
   eighth adds to the mean tension is only tested, but the 50 cents doesn't depend on it.
 
 Only tested:
-- The tones, against published values and against a second solver that uses another method, to
-  0.001 Hz, and where an uneven head goes slack. They haven't been compared with a real drum.
+- The tones, against published values and against a second solver that uses another method, and
+  where an uneven head goes slack. The solvers agree to 0.001 Hz on five tenor heads. A very uneven
+  snare's tones are less exact: by up to about 0.05 Hz if its bolts are 20% from their mean, and by
+  several Hz at 50%. They haven't been compared with a real drum.
 - That the search finds the best totals, against trying them all on small drums, and that it finds
-  a safe order, which crosses the head, when there's room. It can miss either, most likely right at
-  the limit, so a pitch that's refused as out of reach isn't proved to be.
+  a safe order, which crosses the head, when there's room. For heads with every bolt near the limit,
+  that it finds a way down wherever a random walk does, and about as clean a one as there is. It can
+  miss, most likely for a pitch right at the limit, so one that's refused as out of reach isn't
+  proved to be.
 - Reading the file and printing the report. Tests follow the printed steps with their own
   arithmetic, for single drums and for whole corps with lowered and refused snares. They check the
   limit, each step's size and direction, the totals, the tones and the summary.
