@@ -127,3 +127,17 @@ test "the pitch is lowered again if another snare's eighths jump over it" {
   results = tune_all([snare("A", 30_000), snare("Weak", 27_000, 27_200), coarse])
   expect meet_near(results, 3, 507.38) and results.snares_lowered_for == "Coarse"
 }
+
+test "the snares aren't lowered below the pitch that the weakest has already" {
+  weak = Drum {
+    ..snare("Weak", 16_000, 16_435),
+    diameter_inches: 13.0,
+    grams_per_square_meter: 394.0,
+    tensions: [16_077, 16_435, 16_055, 16_398, 16_398],
+    per_eighth: [367, 2, 7],
+  }
+
+  now = weak.membrane().sound(weak.tensions) else panic("the head is taut")
+  results = tune_all([snare("A", 30_000), weak, snare("C", 30_000)])
+  expect results.verdicts[0].target >= now.pitch() and meet_near(results, 3, now.pitch())
+}
