@@ -48,6 +48,12 @@ pub fn tune(head: Head, membrane: Membrane, target: F64) -> Outcome {
     not is_close_enough(head, membrane, nearest, target)
   }
 
+  // If a head is flat, the nearest pitch that it's offered is no flatter.
+  claim if result is :refused(:out_of_reach(some(nearest)))
+      and membrane.sound(head.tensions) is some(now) {
+    not (nearest < now.pitch() < target)
+  }
+
   unturned = plan.start(head) else return :refused(:already_beyond_limit)
   if target > highest_pitch(head, membrane) { return :refused(:needs_more_than_limit) }
 
