@@ -35,7 +35,8 @@
   goes from the tightest bolt to the loosest. No sequence has more than 100 passes.
 - A bolt is only ever turned in the direction of its total.
 - A pitch within the limit is still refused if no safe whole eighths are found that reach it. The
-  refusal gives the nearest pitch that the search found, or if it found none, the head's pitch now.
+  refusal gives the nearest pitch that the search found. If it found none, or only made a flat head
+  flatter, it gives the head's pitch now.
 - A head that's on pitch already is left as it is, beats and all, if no safe turns are found that
   even it out and keep it on pitch. The report says that it still beats.
 - A head that's so uneven that part of it is slack has no tones printed for now, but is still tuned.

@@ -66,7 +66,8 @@ Proved, for every drum, from its own tensions, limit, `per_eighth`, size and mas
   refused as needing more than the limit exactly when it's above the pitch of that head with every
   bolt at the limit. That pitch is the textbook's, to a millionth of a Hz. That no uneven head sounds
   higher is only tested.
-- Those two refusals aside, a drum that's on pitch already is never refused.
+- Those two refusals aside, a drum that's on pitch already is never refused. If a flat one is, the
+  nearest pitch that it's given is no flatter than it is now.
 - A pitch that you ask for is the drum's target, all snares get the same target, and each drum's
   outcome depends only on that drum and its target. Turning a note into Hz is only tested.
 - If the snares are said to be lowered for one of them, you gave no `snare_pitch`, and that one is

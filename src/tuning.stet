@@ -22,7 +22,7 @@ pub data Tuning { plan: Plan, sound: Sound }
 pub type Refusal =
   | already_beyond_limit
   | needs_more_than_limit
-  | out_of_reach(nearest: F64?)  // the search's nearest pitch, or if it found none, the head's own
+  | out_of_reach(nearest: F64?)  // the search's nearest pitch, or else the head's own
 
 pub type Outcome = tuned(Tuning) | refused(Refusal)
 
@@ -69,8 +69,10 @@ pub fn tune(head: Head, membrane: Membrane, target: F64) -> Outcome {
       return :tuned(Tuning { plan: unturned, sound })
     }
 
-    // The search's pitch comes first, since the snares may be able to come down to it.
-    missed = missed else sound.pitch()
+    // The search's pitch comes first, since the snares may be able to come down to it. But a flat
+    // head is no nearer for being made flatter.
+    found = missed else sound.pitch()
+    missed = if found < sound.pitch() < target { sound.pitch() } else { found }
   }
 
   :refused(:out_of_reach(missed))
