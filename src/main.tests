@@ -110,6 +110,35 @@ test "a head that beats, and can't be turned, isn't told that it needs no turns"
   })
 }
 
+test "a drum that was tuned, and is entered again, gets no more turns" with scenarios {
+  with_tool(() => {
+    file = """
+      \{"snare_pitch": 589, "drums": [\{"name": "Lead", "kind": "snare", "diameter_inches": 14,
+       "grams_per_square_meter": 432, "limit": 40000, "per_eighth": [253, 140], "tensions":
+       [32712, 31772, 33006, 31906, 32757, 32406, 31931, 32941, 31738, 32876, 31953, 32362]}]}
+      """
+    expected = """
+      == Lead: 589.00 Hz ==
+
+      The head is on pitch. It still beats, but no safe turns were found that improve it.
+
+      Mode   Hz now             Beats/s  Hz after           Beats/s
+      (0,1)  589.19                   -  589.19                   -
+      (1,1)  938.64 & 938.92       0.28  938.64 & 938.92       0.28
+      (2,1)  1258.20 & 1258.28     0.08  1258.20 & 1258.28     0.08
+      (0,2)  1352.43                  -  1352.43                  -
+      (3,1)  1563.12 & 1563.20     0.08  1563.12 & 1563.20     0.08
+
+      == Summary ==
+
+      Drum  Target Hz  Hz after  Cents off  Worst beat/s  Steps
+      Lead     589.00    589.19       +0.6          0.28      0
+
+      """
+    expect run_command("", input: file) == CommandResult { stdout: expected }
+  })
+}
+
 test "notes follow the band's reference" with scenarios {
   with_tool(() => {
     output = run_command("", input: "\{\"a4_hz\": 480, \"drums\": [{tenor}]}").stdout
