@@ -80,6 +80,7 @@ spec fn Verdict.is_true_of_its_drum(self) -> Bool {
     :refused(refusal) => refusal is :out_of_reach(_)
     :tuned(done) => done.is_right_for(own_head, own_membrane)
       and tuning.is_close_enough(own_head, own_membrane, done.sound.pitch(), @target)
+      and done.is_worth_its_turns(own_head, own_membrane, @target)
   }
 }
 

@@ -5,6 +5,7 @@ import random
 import ./corps { Corps, Name }
 import ./head { Tension }
 import ./membrane { Membrane }
+import ./pitch { Hertz }
 
 type Wobble = Int where -500 <= it <= 500
 type Near = Int where 0 <= it <= 30
@@ -140,6 +141,14 @@ fn decimal(word: Str) -> F64 { word.to_float() else panic("not a number: {word}"
 
 fn is_overtightened(drum: Drum) -> Bool { drum.tensions.any(tension => tension > drum.limit) }
 
+fn fastest_beat(sound: Sound) -> F64 {
+  sound.tones.map(tone => tone.high - tone.low).max() else panic("there are tones")
+}
+
+fn head_error(sound: Sound, target: F64) -> F64 {
+  fastest_beat(sound) + (sound.tones[0].low - target).abs()
+}
+
 // Checks one drum's section and its row of the summary. Returns its new pitch, unless it's refused.
 fn follow_drum(drum: Drum, target: F64, section: Str, summary: [Text]) -> F64? {
   expect section.starts_with("{drum.name}: {target.to_fixed(2)} Hz ==\n")
@@ -165,9 +174,13 @@ fn follow_drum(drum: Drum, target: F64, section: Str, summary: [Text]) -> F64? {
   one_eighth = interval(textbook_pitch(drum, needed + mean(changes)), target)
   reached = after.tones[0].low
   off = interval(reached, target)
-  expect off.abs() <= one_eighth.clamp(3.0, 50.0)
+  tolerance = one_eighth.clamp(3.0, 50.0)
+  expect off.abs() <= tolerance
+  if section.contains("/8") and interval(now.tones[0].low, target).abs() <= tolerance {
+    expect head_error(now, target) - head_error(after, target) >= 0.10
+  }
 
-  fastest = after.tones.map(tone => tone.high - tone.low).max() else panic("there are tones")
+  fastest = fastest_beat(after)
   expect summary[2] == reached.to_fixed(2) and (decimal(summary[3]) - off).abs() <= 0.05
   expect summary[4] == fastest.to_fixed(2)
   expect number(summary[5]) == rows_under(section, "Step").size
@@ -281,6 +294,15 @@ test "refused drums get no steps, and the others' steps are still their own" (se
     == Followed { refused: ["Over", "Weak"] }
   expect follow_corps(Corps { snare_pitch: none, drums })
     == Followed { refused: ["Over"], lowered_for: "Weak" }
+}
+
+test "a tuned drum that's entered again gets only turns that are worth making" {
+  var rng = random.new(each(0..100))
+  first = random_snare(edit rng, "Again", 550)
+  tensions = follow_steps(first, printed_for(first))
+  again = Drum { ..first, tensions: tensions.map(tension => Tension(tension)) }
+  asked = Hertz(textbook_pitch(first, mean(first.tensions)))
+  expect follow_corps(Corps { snare_pitch: :hertz(asked), drums: [again] }) == Followed {}
 }
 
 test "a snare that's even and alone is told that it needs no turns" {

@@ -38,6 +38,8 @@ pub fn tune(head: Head, membrane: Membrane, target: F64) -> Outcome {
       and is_close_enough(head, membrane, tuning.sound.pitch(), target)
   }
 
+  claim if result is :tuned(tuning) { tuning.is_worth_its_turns(head, membrane, target) }
+
   // A drum is never told that it can't reach the pitch that it has already.
   claim if result is :refused(:out_of_reach(_)) and membrane.sound(head.tensions) is some(now) {
     not is_close_enough(head, membrane, now.pitch(), target)
@@ -86,6 +88,18 @@ pub spec fn Tuning.is_right_for(self, head: Head, membrane: Membrane) -> Bool {
     and sequence.has_small_steps(@plan.steps, @plan.totals)
     and membrane.sound(@plan.tensions) is some(sound)
     and identical(sound, @sound)
+}
+
+// A head that's on pitch already gets no steps, unless they cut its error by at least 0.10.
+pub spec fn Tuning.is_worth_its_turns(self, head: Head, membrane: Membrane, target: F64) -> Bool {
+  now = membrane.sound(head.tensions) else return true
+  @plan.steps.is_empty()
+    or not is_close_enough(head, membrane, now.pitch(), target)
+    or error_of(now, target) - error_of(@sound, target) >= 0.10
+}
+
+spec fn error_of(sound: Sound, target: F64) -> F64 {
+  (sound.tones.map(tone => tone.beat()).max() else 0.0) + (sound.pitch() - target).abs()
 }
 
 // The tolerance that README.md promises. It has its own numbers and its own formula for cents, so
