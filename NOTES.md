@@ -14,6 +14,8 @@ None.
    one.
 7. Without a `snare_pitch`, the snares' target is never more than 100 cents below their median, and
    lowering it never costs a snare its tuning.
+8. A drum that's on pitch is never given turns that cut its error by less than 0.10. Its error is its
+   worst beat plus its distance from its target in Hz, both unrounded.
 
 ## Other rules
 - A head that's beyond its limit already is refused, and the tuner is told to slacken it and measure
@@ -29,7 +31,8 @@ None.
   refusal gives the nearest pitch that the search found. If it found none, or only made a flat head
   flatter, it gives the head's pitch now.
 - A head that's on pitch already is left as it is, beats and all, if no safe turns are found that
-  even it out and keep it on pitch. The report says that it still beats.
+  keep it on pitch and cut its error by 0.10. The report says that it still beats, unless its worst
+  beat prints as 0.00. A head that's off pitch gets its turns whatever they do to its error.
 - The pitch comes before the beats, so a drum that still beats counts as tuned. If it gets steps,
   and its worst beat after them prints as more than 2.00, a warning comes just before them.
 - A head that's so uneven that part of it is slack has no tones printed for now, but is still tuned.

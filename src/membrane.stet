@@ -34,6 +34,10 @@ pub data Sound { tones: List<Tone> }
 
 pub fn Sound.pitch(self) -> F64 { @tones[Int(Mode.fundamental)].low }
 
+pub fn Sound.worst_beat(self) -> F64 {
+  @tones.map(tone => tone.beat()).max() else panic("a sound has tones")
+}
+
 // Takes the tensions in N/m, in order around the rim. Returns none if part of the head is slack.
 pub fn Membrane.sound(self, tensions: [Int]) -> Sound? {
   pull = stress.harmonics(tensions.map(tension => F64(tension)), basis.max_order)

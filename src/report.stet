@@ -75,12 +75,8 @@ fn explain(refusal: Refusal, drum: Drum, target: F64) -> Text {
 
 fn describe_turns(tuning: Tuning) -> List<Text> {
   if not tuning.plan.steps.is_empty() { return [step_table(tuning.plan), bolt_table(tuning.plan)] }
-  if hertz(worst_beat(tuning.sound)) == "0.00" { return ["No turns are needed.\n"] }
+  if hertz(tuning.sound.worst_beat()) == "0.00" { return ["No turns are needed.\n"] }
   ["The head is on pitch. It still beats, but no safe turns were found that improve it.\n"]
-}
-
-fn worst_beat(sound: Sound) -> F64 {
-  sound.tones.map(tone => tone.beat()).max() else panic("a sound has tones")
 }
 
 fn step_table(plan: Plan) -> Text {
@@ -159,7 +155,7 @@ fn summarize(tuning: Tuning, target: F64) -> List<Text> {
   [
     hertz(reached),
     cents(cents_above(reached, target)),
-    hertz(worst_beat(tuning.sound)),
+    hertz(tuning.sound.worst_beat()),
     "{tuning.plan.steps.size}",
   ]
 }

@@ -15,6 +15,9 @@ const coarse_cents = 50.0
 // The search aims inside the tolerance, since it only estimates the pitch.
 const leeway_share = 0.9
 
+// A drum that's on pitch already gets turns only if they cut its error by this many Hz.
+const least_gain = 0.10
+
 const max_attempts = 8
 
 pub data Tuning { plan: Plan, sound: Sound }
@@ -59,14 +62,21 @@ pub fn tune(head: Head, membrane: Membrane, target: F64) -> Outcome {
   unturned = plan.start(head) else return :refused(:already_beyond_limit)
   if target > highest_pitch(head, membrane) { return :refused(:needs_more_than_limit) }
 
+  untouched = membrane.sound(unturned.tensions)
   var missed: F64? = none
   if nearest_tuning(unturned, membrane, target) is some(tuning) {
-    if is_on_pitch(head, membrane, tuning.sound.pitch(), target) { return :tuned(tuning) }
+    is_worthwhile = untouched is not some(sound)
+      or not is_on_pitch(head, membrane, sound.pitch(), target)
+      or tuning_error(sound, target) - tuning_error(tuning.sound, target) >= least_gain
+    if is_worthwhile and is_on_pitch(head, membrane, tuning.sound.pitch(), target) {
+      return :tuned(tuning)
+    }
+
     missed = tuning.sound.pitch()
   }
 
-  // The search tries to even the head out, which may not be safe at the limit. Leaving it alone is.
-  if membrane.sound(unturned.tensions) is some(sound) {
+  // The search tries to even the head out, which may gain nothing, or not be safe at the limit.
+  if untouched is some(sound) {
     if is_on_pitch(head, membrane, sound.pitch(), target) {
       return :tuned(Tuning { plan: unturned, sound })
     }
@@ -124,6 +134,10 @@ fn is_on_pitch(head: Head, membrane: Membrane, reached: F64, target: F64) -> Boo
   claim result == is_close_enough(head, membrane, reached, target)
 
   cents_off(reached, target) <= tolerance_in_cents(head, membrane, target)
+}
+
+fn tuning_error(sound: Sound, target: F64) -> F64 {
+  sound.worst_beat() + (sound.pitch() - target).abs()
 }
 
 // Searches until it has safe steps whose full solution is on pitch, or else returns the nearest.

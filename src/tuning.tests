@@ -29,6 +29,31 @@ test "a drum that's in tune is left alone" {
   expect tuned(Head { ..uneven, tensions: List.filled(8, 4093) }, 220.0).plan.steps.is_empty()
 }
 
+test "a drum that's on pitch gets turns if they cut its error by 0.10, and none if they don't" {
+  // An eighth on any bolt moves all three by 8 N/m, which is 0.2 Hz, so this head never beats.
+  even = Head { tensions: List.filled(3, 4008), limit: 6000, per_eighth: [8, 8] }
+  midway = (tenor.even_pitch(4000.0) + tenor.even_pitch(4008.0)) / 2.0
+  expect tuned(even, midway - 0.101 / 2.0).plan.tensions == [4000; 3]
+  expect tuned(even, midway - 0.099 / 2.0).plan.steps.is_empty()
+}
+
+test "a drum that's on pitch still gets turns that slow its beats" {
+  before = tenor.sound(uneven.tensions) else panic("the head is taut")
+  expect tuned(uneven, before.pitch()).sound.worst_beat() < 0.7
+}
+
+test "a drum that's off pitch gets its turns, even if they raise its error" {
+  // The two bolts at the limit can't be loosened, so the others do all the work.
+  stuck = Head {
+    tensions: [6000, 5900, 5900, 6000, 5900, 5900],
+    limit: 6000,
+    per_eighth: [200, 0, 0, -10],
+  }
+
+  before = tenor.sound(stuck.tensions) else panic("the head is taut")
+  expect tuning_error(tuned(stuck, 253.0).sound, 253.0) > tuning_error(before, 253.0)
+}
+
 test "the pitch of the limit itself is allowed, and anything higher is refused" {
   even = Head { tensions: List.filled(8, 4000), limit: 4216, per_eighth: [60, 20, 4] }
   highest = tenor.even_pitch(4216.0)
