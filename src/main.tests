@@ -88,6 +88,42 @@ test "a refused drum gets a reason and no turns, and the others still get theirs
   })
 }
 
+// An even snare with six bolts. At 30,000 N/m and 450 g/m², it sounds a hair under 555.81 Hz.
+fn even_snare(name: Str, tension: Int, limit: Int = 40_000, mass: Int = 450) -> Text {
+  """
+    \{"name": "{name}", "kind": "snare", "diameter_inches": 14, "grams_per_square_meter": {mass},
+     "limit": {limit}, "per_eighth": [345, 100], "tensions": {List.filled(6, tension)}}
+    """
+}
+
+test "the pitch at the limit is rounded down, so that it can be asked for" with scenarios {
+  with_tool(() => {
+    drums = "\"drums\": [{even_snare("A", 30_000, limit: 30_000)}]"
+    expected = """
+      == A: 600.00 Hz ==
+
+      Refused: this pitch needs 34960 N/m, which is beyond the limit of 30000 N/m.
+      With every bolt at the limit, the head would sound 555.80 Hz.
+
+      Mode   Hz now             Beats/s
+      (0,1)  555.81                   -
+      (1,1)  885.59 & 885.59       0.00
+      (2,1)  1186.96 & 1186.96     0.00
+      (0,2)  1275.82                  -
+      (3,1)  1474.60 & 1474.60     0.00
+
+      == Summary ==
+
+      Drum  Target Hz  Hz after  Cents off  Worst beat/s  Steps
+      A        600.00   refused
+
+      """
+    expect run_command("", input: "\{\"snare_pitch\": 600, {drums}}")
+      == CommandResult { exit_code: 1, stdout: expected }
+    expect run_command("", input: "\{\"snare_pitch\": 555.80, {drums}}").exit_code == 0
+  })
+}
+
 test "a head that's slack in part has tones only after its turns" with scenarios {
   with_tool(() => {
     result = run_command("", input: corps_of([tenor.replace("4050, 3900, 3800", "100, 100, 100")]))
