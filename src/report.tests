@@ -5,7 +5,7 @@ import random
 import ./corps { Corps, Name }
 import ./head { Tension }
 import ./membrane { Membrane }
-import ./pitch { Hertz }
+import ./pitch { Hertz, Pitch }
 
 type Wobble = Int where -500 <= it <= 500
 type Near = Int where 0 <= it <= 30
@@ -320,4 +320,25 @@ test "a head is told that it needs no turns exactly when it gets none and doesn'
   summary = rows_under(report, "Drum")[0]
   (beat, steps) = (summary[4], summary[5])
   expect report.contains("No turns are needed") == (steps == "0" and beat == "0.00")
+}
+
+fn printed_at(drum: Drum, pitch: Str) -> Text {
+  printed_for(Drum { ..drum, kind: :tenor, pitch: Pitch.read(pitch) else panic("not a pitch") })
+}
+
+test "the pitch that's printed for the limit is the highest hundredth that can be asked for" {
+  var rng = random.new(each(0..100))
+  var drum = random_snare(edit rng, "Tight", rng.between(300, 600))
+
+  // Rounding is likeliest to go wrong where that pitch is within a hair of a whole hundredth.
+  if each(false, true) {
+    highest = textbook_pitch(drum, F64(drum.limit))
+    drum.grams_per_square_meter *= (highest / highest.round_to(2)).powi(2)
+  }
+
+  (_, some(rest)) = printed_at(drum, "2000").cut_text("the head would sound ")
+    else panic("2000 Hz needs more than the limit")
+  offered = rest.cut(' ').0
+  expect not printed_at(drum, offered).contains("this pitch needs")
+  expect printed_at(drum, (decimal(offered) + 0.01).to_fixed(2)).contains("this pitch needs")
 }
