@@ -16,6 +16,8 @@ None.
    lowering it never costs a snare its tuning.
 8. A drum that's on pitch is never given turns that cut its error by less than 0.10. Its error is its
    worst beat plus its distance from its target in Hz, both unrounded.
+9. The pitch that I'm told a head would sound at its limit is never then refused as needing more than
+   the limit. That one figure is rounded down.
 
 ## Other rules
 - A head that's beyond its limit already is refused, and the tuner is told to slacken it and measure

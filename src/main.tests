@@ -68,7 +68,7 @@ test "a refused drum gets a reason and no turns, and the others still get theirs
     expect_refused(
       tenor.replace(`"A3"`, "300"),
       "this pitch needs 7611 N/m, which is beyond the limit of 6000 N/m.\n"
-        + "With every bolt at the limit, the head would sound 266.38 Hz.",
+        + "With every bolt at the limit, the head would sound 266.37 Hz.",
     )
     expect_refused(
       tenor.replace("6000", "4000"),

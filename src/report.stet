@@ -61,7 +61,7 @@ fn explain(refusal: Refusal, drum: Drum, target: F64) -> Text {
     }
     :needs_more_than_limit => {
       needed = drum.membrane().even_tension(target).ceil()
-      highest = tuning.highest_pitch(drum.head(), drum.membrane())
+      highest = round_down(tuning.highest_pitch(drum.head(), drum.membrane()))
       "this pitch needs {needed.to_fixed(0)} N/m, which is beyond {limit}.\n"
         + "With every bolt at the limit, the head would sound {hertz(highest)} Hz."
     }
@@ -180,3 +180,11 @@ fn cents(amount: F64) -> Text {
 }
 
 fn hertz(frequency: F64) -> Text { frequency.to_fixed(2) }
+
+// Rounds down to a hundredth. `floor` wouldn't do, since multiplying by 100 can itself round up.
+fn round_down(frequency: F64) -> F64 {
+  claim if 0.0 <= frequency <= 1.0e9 { frequency - 0.0101 < result <= frequency }
+
+  hundredths = (frequency * 100.0).round()
+  if hundredths / 100.0 <= frequency { hundredths / 100.0 } else { (hundredths - 1.0) / 100.0 }
+}
