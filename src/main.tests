@@ -212,6 +212,25 @@ test "the summary says how well the snares match, and which one held them down" 
   })
 }
 
+fn summary_of(result: CommandResult) -> Str {
+  result.stdout.cut_text("== Summary ==\n\n").1 else panic("a report has a summary")
+}
+
+test "one fresh, loose head doesn't pull its only partner down" with scenarios {
+  with_tool(() => {
+    result =
+      run_command("", input: corps_of([even_snare("A", 30_000), even_snare("Fresh", 26_185)]))
+    expect result.exit_code == 0 and summary_of(result) == """
+      Drum   Target Hz  Hz after  Cents off  Worst beat/s  Steps
+      A         555.81    555.81        0.0          0.00      0
+      Fresh     555.81    555.81        0.0          0.00     24
+
+      The highest and lowest tuned snares beat 0.00 times a second.
+
+      """
+  })
+}
+
 fn expect_rejected(input: Str, message: Str) {
   expect run_command("", input: input)
     == CommandResult { exit_code: 2, stderr: "drumhead: {message}\n" }

@@ -2,9 +2,11 @@
 import ./corps { Corps, Drum, Name }
 import ./head { Head }
 import ./membrane { Membrane }
+import ./pitch { cents_above }
 import ./tuning { Outcome }
 
 const max_lowerings = 8
+const semitone_cents = 100.0
 
 // `target` is in Hz, and `note` is its name if it was given as one.
 pub data Verdict { drum: Drum, target: F64, note: Text?, outcome: Outcome }
@@ -113,7 +115,8 @@ fn median_pitch(snares: [Drum]) -> F64? {
   pitches = snares
     .map(snare => snare.membrane().even_pitch(head.mean_tension(snare.tensions)))
     .sorted_by(pitch => pitch)
-  (pitches[(pitches.size - 1) / 2] + pitches[pitches.size / 2]) / 2.0
+  (low, high) = (pitches[(pitches.size - 1) / 2], pitches[pitches.size / 2])
+  if cents_above(high, low) > semitone_cents { high } else { (low + high) / 2.0 }
 }
 
 // If this snare can't come up to a pitch, returns a lower one that it does reach, if there is one.

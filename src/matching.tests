@@ -31,6 +31,20 @@ test "snares meet at their median, however loose one is" {
   expect meet_near(results, 3, 555.81) and results.snares_lowered_for is none
 }
 
+test "two middle snares meet halfway, or at the higher if they're over 100 cents apart" {
+  // A semitone below 30,000 N/m is 26,726.96 N/m.
+  (loose, median) = each((26_727, 540.21), (26_726, 555.81))
+  outer: List<Drum> = if each(false, true) {
+    [snare("High", 33_000), snare("Low", 9000)]
+  } else {
+    []
+  }
+
+  results = tune_all([snare("A", 30_000), snare("Loose", loose)] + outer)
+  expect (results.verdicts[0].target - median).abs() < 0.01
+  expect meet_near(results, 2 + outer.size, median) and results.snares_lowered_for is none
+}
+
 test "snares of different sizes meet in pitch, and not in tension" {
   small = Drum { ..snare("Small", 30_000), diameter_inches: 13.0 }
   expect meet_near(tune_all([snare("A", 30_000), small, snare("C", 30_000)]), 3, 555.81)

@@ -194,6 +194,7 @@ fn snares_median(band: Corps) -> F64 {
     .map(drum => textbook_pitch(drum, mean(drum.tensions)))
     .sorted_by(pitch => pitch)
   while pitches.size > 2 { pitches = copy pitches[1..pitches.size - 1] }
+  if pitches is [lower, higher] and interval(higher, lower) > 100.0 { return higher }
   (pitches[0] + pitches[pitches.size - 1]) / 2.0
 }
 
