@@ -18,10 +18,10 @@ pub fn Results.has_refusal(self) -> Bool {
 }
 
 // A pitch for all the snares, and the one that kept it from being higher.
-data Meeting { pitch: F64, lowered_for: Name? = none }
+data Meeting { pitch: F64, lowered_for: Name }
 
 spec fn Meeting.is_lowered_for(self, snare: Drum) -> Bool {
-  @lowered_for is some(name) and name == snare.name and tune_drum(snare, @pitch) is :tuned(_)
+  @lowered_for == snare.name and tune_drum(snare, @pitch) is :tuned(_)
 }
 
 // It may use no clock or other port, so the same corps always gets the same turns.
@@ -53,20 +53,15 @@ pub fn tune_corps(corps: Corps) -> Results uses nothing {
     }
   }
 
-  meeting = if corps.snare_pitch is some(pitch) {
-    Meeting { pitch: pitch.frequency(corps.a4_hz) }
-  } else {
-    choose_meeting(corps.drums.filter(drum => drum.kind is :snare))
-  }
-
+  median = median_pitch(corps.drums)
   verdicts = corps.drums.map(drum => {
-    target = drum.pitch?.frequency(corps.a4_hz)
-      else (meeting else panic("a drum with no pitch is a snare")).pitch
-    note = (drum.pitch else corps.snare_pitch)?.note_name()
-    Verdict { drum, target, note, outcome: tune_drum(drum, target) }
+    asked = drum.pitch else corps.snare_pitch
+    target = asked?.frequency(corps.a4_hz) else median else panic("a drum with no pitch is a snare")
+    Verdict { drum, target, note: asked?.note_name(), outcome: tune_drum(drum, target) }
   })
 
-  Results { verdicts, snares_lowered_for: meeting?.lowered_for }
+  unlowered = Results { verdicts, snares_lowered_for: none }
+  if corps.snare_pitch is none { lower_snares(unlowered) } else { unlowered }
 }
 
 // This reads the drum's fields itself, so that it checks `Drum.head` and `Drum.membrane` too.
@@ -90,29 +85,35 @@ fn tune_drum(drum: Drum, target: F64) -> Outcome {
   tuning.tune(drum.head(), drum.membrane(), target)
 }
 
-// Returns the snares' median pitch, lowered until all can reach it, or none if there are no snares.
-fn choose_meeting(snares: [Drum]) -> Meeting? {
-  claim if result is some(chosen) and chosen.lowered_for is not none {
-    any snare in snares { chosen.is_lowered_for(snare) }
-  }
-
-  // One that's beyond its limit will be refused at any pitch, so it has no say.
-  tunable = snares.filter(snare => not snare.head().is_beyond_limit())
-  if tunable.is_empty() { return Meeting { pitch: try median_pitch(snares) } }
-
-  var meeting = Meeting { pitch: try median_pitch(tunable) }
+// Lowers the snares from their median until all can reach their pitch.
+fn lower_snares(at_median: Results) -> Results {
+  var results = at_median
   for _ in 0..max_lowerings {
-    lower = tunable.filter_map(snare => lower_meeting(snare, meeting.pitch))
+    lower = results.verdicts
+      .filter(verdict => verdict.drum.kind is :snare and verdict.outcome is :refused(_))
+      .filter_map(verdict => lower_meeting(verdict.drum, verdict.target))
     meeting = lower.min_by(option => option.pitch) else break
+    verdicts = at_median.verdicts.map(verdict => verdict.lowered_to(meeting.pitch))
+    results = Results { verdicts, snares_lowered_for: meeting.lowered_for }
   }
 
-  meeting
+  results
 }
 
-// A median isn't dragged down by one fresh, loose head, as a mean would be.
-fn median_pitch(snares: [Drum]) -> F64? {
+fn Verdict.lowered_to(self, pitch: F64) -> Verdict {
+  if @drum.kind is :tenor { return self }
+  Verdict { ..self, target: pitch, outcome: tune_drum(@drum, pitch) }
+}
+
+// A median isn't dragged down by one fresh, loose head, as a mean would be. Returns none if there
+// are no snares.
+fn median_pitch(drums: [Drum]) -> F64? {
+  snares = drums.filter(drum => drum.kind is :snare)
   if snares.is_empty() { return none }
-  pitches = snares
+
+  // One that's beyond its limit will be refused at any pitch, so it has no say unless all are.
+  tunable = snares.filter(snare => not snare.head().is_beyond_limit())
+  pitches = (if tunable.is_empty() { snares } else { tunable })
     .map(snare => snare.membrane().even_pitch(head.mean_tension(snare.tensions)))
     .sorted_by(pitch => pitch)
   (low, high) = (pitches[(pitches.size - 1) / 2], pitches[pitches.size / 2])
