@@ -196,17 +196,17 @@ test "the summary says how well the snares match, and which one held them down" 
   with_tool(() => {
     snare = tenor.replace(`"tenor", "pitch": "A3"`, `"snare"`)
     weak = snare.replace("Tenor", "Weak").replace("6000", "4050")
-    high = snare.replace("Tenor", "High").replace("300", "250")
+    high = snare.replace("Tenor", "High").replace("300", "275")
     result = run_command("", input: corps_of([weak, high]))
     expect result.exit_code == 0
     expect result.stdout.cut_text("== Summary ==\n\n").1 == """
       Drum  Target Hz  Hz after  Cents off  Worst beat/s  Steps
       Weak     218.17    218.17        0.0          0.17      8
-      High     218.17    218.31       +1.1          0.31     19
+      High     218.17    218.23       +0.5          0.28      9
 
       The snares' pitch was lowered so that Weak can reach it.
 
-      The highest and lowest tuned snares beat 0.13 times a second.
+      The highest and lowest tuned snares beat 0.06 times a second.
 
       """
   })
@@ -224,6 +224,48 @@ test "one fresh, loose head doesn't pull its only partner down" with scenarios {
       Drum   Target Hz  Hz after  Cents off  Worst beat/s  Steps
       A         555.81    555.81        0.0          0.00      0
       Fresh     555.81    555.81        0.0          0.00     24
+
+      The highest and lowest tuned snares beat 0.00 times a second.
+
+      """
+  })
+}
+
+// Runs two sound snares at 555.81 Hz, and a weak one with every bolt at its limit.
+fn run_with_weak_snare(limit: Int) -> CommandResult {
+  weak = even_snare("Weak", limit, limit, mass: 451)
+  run_command("", input: corps_of([even_snare("A", 30_000), weak, even_snare("C", 30_000)]))
+}
+
+test "the snares are lowered by just under a semitone" with scenarios {
+  with_tool(() => {
+    result = run_with_weak_snare(26_800)
+    expect result.exit_code == 0 and summary_of(result) == """
+      Drum  Target Hz  Hz after  Cents off  Worst beat/s  Steps
+      A        524.75    524.64       -0.3          0.00     18
+      Weak     524.75    524.75        0.0          0.00      0
+      C        524.75    524.64       -0.3          0.00     18
+
+      The snares' pitch was lowered so that Weak can reach it.
+
+      The highest and lowest tuned snares beat 0.10 times a second.
+
+      """
+  })
+}
+
+test "a snare that would lower them by just over a semitone is refused" with scenarios {
+  with_tool(() => {
+    result = run_with_weak_snare(26_780)
+    expect result.stdout.contains(
+      "Refused: this pitch needs 30067 N/m, which is beyond the limit of 26780 N/m.\n"
+        + "With every bolt at the limit, the head would sound 524.55 Hz.\n"
+    )
+    expect result.exit_code == 1 and summary_of(result) == """
+      Drum  Target Hz  Hz after  Cents off  Worst beat/s  Steps
+      A        555.81    555.81        0.0          0.00      0
+      Weak     555.81   refused
+      C        555.81    555.81        0.0          0.00      0
 
       The highest and lowest tuned snares beat 0.00 times a second.
 

@@ -61,7 +61,8 @@ pub fn tune_corps(corps: Corps) -> Results uses nothing {
   })
 
   unlowered = Results { verdicts, snares_lowered_for: none }
-  if corps.snare_pitch is none { lower_snares(unlowered) } else { unlowered }
+  if corps.snare_pitch is not none { return unlowered }
+  lower_snares(unlowered, median else return unlowered)
 }
 
 // This reads the drum's fields itself, so that it checks `Drum.head` and `Drum.membrane` too.
@@ -85,13 +86,13 @@ fn tune_drum(drum: Drum, target: F64) -> Outcome {
   tuning.tune(drum.head(), drum.membrane(), target)
 }
 
-// Lowers the snares from their median until all can reach their pitch.
-fn lower_snares(at_median: Results) -> Results {
+// Lowers the snares from their median until all can reach their pitch, but at most by a semitone.
+fn lower_snares(at_median: Results, median: F64) -> Results {
   var results = at_median
   for _ in 0..max_lowerings {
     lower = results.verdicts
       .filter(verdict => verdict.drum.kind is :snare and verdict.outcome is :refused(_))
-      .filter_map(verdict => lower_meeting(verdict.drum, verdict.target))
+      .filter_map(verdict => lower_meeting(verdict.drum, verdict.target, median))
     meeting = lower.min_by(option => option.pitch) else break
     verdicts = at_median.verdicts.map(verdict => verdict.lowered_to(meeting.pitch))
     results = Results { verdicts, snares_lowered_for: meeting.lowered_for }
@@ -120,12 +121,14 @@ fn median_pitch(drums: [Drum]) -> F64? {
   if cents_above(high, low) > semitone_cents { high } else { (low + high) / 2.0 }
 }
 
-// If this snare can't come up to a pitch, returns a lower one that it does reach, if there is one.
-fn lower_meeting(snare: Drum, wanted: F64) -> Meeting? {
+// If this snare can't come up to a pitch, returns a lower one that it does reach, if there is one
+// within a semitone of the median.
+fn lower_meeting(snare: Drum, wanted: F64, median: F64) -> Meeting? {
   claim if result is some(lower) { lower.pitch < wanted and lower.is_lowered_for(snare) }
 
   var pitch = min(wanted, tuning.highest_pitch(snare.head(), snare.membrane()))
   for _ in 0..max_lowerings {
+    if cents_above(median, pitch) > semitone_cents { break }
     match tune_drum(snare, pitch) {
       :tuned(_) if pitch < wanted => return Meeting { pitch, lowered_for: snare.name }
       :refused(:out_of_reach(some(nearest))) if nearest < pitch => pitch = nearest

@@ -52,7 +52,7 @@ test "snares of different sizes meet in pitch, and not in tension" {
 
 test "the snares come down to what the weakest can reach" {
   limit = 25_110 + 37 * each(0..24)
-  results = tune_all([snare("A", 30_000), snare("Weak", 25_000, limit), snare("C", 30_000)])
+  results = tune_all([snare("A", 28_000), snare("Weak", 25_000, limit), snare("C", 28_000)])
   target = results.verdicts[0].target
   expect meet_near(results, 3, target) and results.snares_lowered_for == "Weak"
   expect cents_above(target, 555.81 * (F64(limit) / 30_000.0).sqrt()) > -15.0
@@ -84,8 +84,8 @@ test "the snares aren't lowered for one that would be refused anyway" {
     per_eighth: List.filled(7, 10),
   }
 
-  results = tune_all([snare("A", 30_000), hopeless, snare("C", 30_000)])
-  expect meet_near(results, 2, 555.81) and results.snares_lowered_for is none
+  results = tune_all([snare("A", 22_000), hopeless, snare("C", 22_000)])
+  expect meet_near(results, 2, 475.97) and results.snares_lowered_for is none
 }
 
 test "the snares come down to one that has almost no room to be turned" {
@@ -96,7 +96,7 @@ test "the snares come down to one that has almost no room to be turned" {
     per_eighth: [600, 54, 22, -9, -34],
   }
 
-  results = tune_all([snare("A", 30_000), jammed, snare("C", 30_000)])
+  results = tune_all([snare("A", 27_000), jammed, snare("C", 27_000)])
   expect meet_near(results, 3, 501.78) and results.snares_lowered_for == "Jammed"
 }
 
@@ -124,7 +124,7 @@ test "a snare that's sharp, and can only come down too far, brings the others wi
 }
 
 test "of many weak snares, the weakest sets the pitch" {
-  weak = List.filled_by(10, i => snare("Weak {i}", 25_000 - 500 * i, 25_300 - 500 * i))
+  weak = List.filled_by(10, i => snare("Weak {i}", 25_000 - 200 * i, 25_300 - 200 * i))
   results = tune_all(weak + List.filled_by(11, i => snare("Strong {i}", 26_000)))
   expect meet_near(results, 21, results.verdicts[0].target)
   expect results.snares_lowered_for == "Weak 9"
@@ -138,7 +138,7 @@ test "the pitch is lowered again if another snare's eighths jump over it" {
     per_eighth: [5000, 5000],
   }
 
-  results = tune_all([snare("A", 30_000), snare("Weak", 27_000, 27_200), coarse])
+  results = tune_all([snare("A", 27_800), snare("Weak", 27_000, 27_200), coarse])
   expect meet_near(results, 3, 507.38) and results.snares_lowered_for == "Coarse"
 }
 
@@ -152,6 +152,46 @@ test "the snares aren't lowered below the pitch that the weakest has already" {
   }
 
   now = weak.membrane().sound(weak.tensions) else panic("the head is taut")
-  results = tune_all([snare("A", 30_000), weak, snare("C", 30_000)])
+  results = tune_all([snare("A", 23_000), weak, snare("C", 23_000)])
   expect results.verdicts[0].target >= now.pitch() and meet_near(results, 3, now.pitch())
+}
+
+// An even snare with every bolt at its limit, so that it can be tuned no higher than it is.
+fn worn(name: Name, limit: Int) -> Drum {
+  Drum { ..snare(name, 30_000), tensions: List.filled(12, limit), limit }
+}
+
+test "the snares come down to the weakest that's within a semitone, and weaker ones are refused" {
+  // A semitone below 30,000 N/m is 26,726.96 N/m.
+  (first, second) = (each(4000, 26_726, 26_727, 29_000), each(20_000, 26_800, 28_000))
+  strong = List.filled_by(3, i => snare("Strong {i}", 30_000))
+  results = tune_all([worn("First", first), worn("Second", second)] + strong)
+  lowest = [first, second].filter(limit => limit >= 26_727).min() else 30_000
+  expect meet_near(results, reached(results).size, 555.81 * (F64(lowest) / 30_000.0).sqrt())
+  expect results.snares_lowered_for
+    == if lowest == first { "First" } else if lowest == second { "Second" } else { none }
+  for verdict in results.verdicts {
+    is_too_weak = verdict.drum.limit < 26_727
+    expect (verdict.outcome is :refused(:needs_more_than_limit)) == is_too_weak
+    expect (verdict.outcome is :tuned(_)) == not is_too_weak
+  }
+}
+
+test "a snare that's too weak to lower the others still counts in their median" {
+  results = tune_all([worn("Worn", 4000), snare("B", 30_000), snare("C", 32_000)])
+  expect meet_near(results, 2, 555.81) and results.snares_lowered_for is none
+}
+
+test "the semitone is counted from the median, and not from a pitch that was lowered already" {
+  // This one can be at 30,000 or 25,000 N/m. The second is 101 cents below the median, though only
+  // 73 below the weak snare.
+  coarse = Drum {
+    ..snare("Coarse", 30_000),
+    tensions: List.filled(3, 30_000),
+    per_eighth: [5000, 5000],
+  }
+
+  results = tune_all([snare("A", 28_100), worn("Weak", 27_200), coarse])
+  expect meet_near(results, 2, 529.24) and results.snares_lowered_for == "Weak"
+  expect results.verdicts[2].outcome is :refused(:out_of_reach(_))
 }

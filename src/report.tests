@@ -219,6 +219,7 @@ fn follow_corps(band: Corps) -> Followed {
       expect target == asked
     } else if weakest is some(weak) {
       expect sound_of(weak, weak.tensions).pitch() <= target < snares_median(band)
+      expect interval(snares_median(band), target) <= 100.0
     } else {
       expect (target - snares_median(band)).abs() < 1.0e-6
     }
@@ -274,6 +275,11 @@ fn random_drums(edit rng: random.Rng) -> List<Drum> {
   drums
 }
 
+// Returns a pitch that's some share of these snares' median.
+fn share_of_median(drums: [Drum], share: F64) -> Int {
+  whole(share * snares_median(Corps { snare_pitch: none, drums: copy drums }))
+}
+
 test "every drum's steps bring it to its pitch, and the snares to their median" (seed: u16) {
   var rng = random.new(seed), drums = random_drums(edit rng)
   if seed % 2 == 1 { drums.push(random_snare(edit rng, "Fourth", 500)) }
@@ -282,16 +288,26 @@ test "every drum's steps bring it to its pitch, and the snares to their median" 
 
 test "every snare's steps bring it to a pitch that was lowered for the weakest" (seed: u16) {
   var rng = random.new(seed), drums = random_drums(edit rng)
-  drums.insert(rng.below(5), random_snare(edit rng, "Weak", 500, room: 0.01))
-  drums.insert(rng.below(6), random_snare(edit rng, "Weakest", 470, room: 0.0))
+  (weak, weakest) = (share_of_median(drums, 0.985), share_of_median(drums, 0.96))
+  drums.insert(rng.below(5), random_snare(edit rng, "Weak", weak, room: 0.01))
+  drums.insert(rng.below(6), random_snare(edit rng, "Weakest", weakest, room: 0.0))
   expect follow_corps(Corps { snare_pitch: none, drums }) == Followed { lowered_for: "Weakest" }
+}
+
+test "a snare that's over a semitone too weak is refused, and the others keep their median" (
+  seed: u16,
+) {
+  var rng = random.new(seed), drums = random_drums(edit rng)
+  drums.insert(rng.below(5), random_snare(edit rng, "Worn", 470, room: 0.0))
+  expect follow_corps(Corps { snare_pitch: none, drums }) == Followed { refused: ["Worn"] }
 }
 
 test "refused drums get no steps, and the others' steps are still their own" (seed: u16) {
   var rng = random.new(seed), drums = random_drums(edit rng)
+  weak = share_of_median(drums, 0.958)
   drums.insert(rng.below(2), random_snare(edit rng, "Over", 600, room: -0.001))
-  drums.insert(2 + rng.below(4), random_snare(edit rng, "Weak", 500, room: 0.01))
-  expect follow_corps(Corps { snare_pitch: :hertz(560.0), drums })
+  drums.insert(2 + rng.below(4), random_snare(edit rng, "Weak", weak, room: 0.01))
+  expect follow_corps(Corps { snare_pitch: :hertz(580.0), drums })
     == Followed { refused: ["Over", "Weak"] }
   expect follow_corps(Corps { snare_pitch: none, drums })
     == Followed { refused: ["Over"], lowered_for: "Weak" }
