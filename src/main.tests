@@ -273,6 +273,27 @@ test "a snare that would lower them by just over a semitone is refused" with sce
   })
 }
 
+test "the snares aren't lowered for a weak one if a jammed one would be refused" with scenarios {
+  with_tool(() => {
+    jammed = even_snare("Jammed", 30_000, limit: 30_010).replace("345, 100", "300, 92, 14, -21")
+    weak = even_snare("Weak", 28_500, limit: 28_500, mass: 451)
+    result = run_command("", input: corps_of([even_snare("A", 30_000), jammed, weak]))
+    expect result.stdout.contains(
+      "Refused: this pitch needs 30067 N/m, which is beyond the limit of 28500 N/m.\n"
+        + "With every bolt at the limit, the head would sound 541.13 Hz.\n"
+    )
+    expect result.exit_code == 1 and summary_of(result) == """
+      Drum    Target Hz  Hz after  Cents off  Worst beat/s  Steps
+      A          555.81    555.81        0.0          0.00      0
+      Jammed     555.81    555.81        0.0          0.00      0
+      Weak       555.81   refused
+
+      The highest and lowest tuned snares beat 0.00 times a second.
+
+      """
+  })
+}
+
 fn expect_rejected(input: Str, message: Str) {
   expect run_command("", input: input)
     == CommandResult { exit_code: 2, stderr: "drumhead: {message}\n" }

@@ -87,6 +87,7 @@ fn tune_drum(drum: Drum, target: F64) -> Outcome {
 }
 
 // Lowers the snares from their median until all can reach their pitch, but at most by a semitone.
+// They stay at the median if one that's tuned there would be refused.
 fn lower_snares(at_median: Results, median: F64) -> Results {
   var results = at_median
   for _ in 0..max_lowerings {
@@ -96,6 +97,12 @@ fn lower_snares(at_median: Results, median: F64) -> Results {
     meeting = lower.min_by(option => option.pitch) else break
     verdicts = at_median.verdicts.map(verdict => verdict.lowered_to(meeting.pitch))
     results = Results { verdicts, snares_lowered_for: meeting.lowered_for }
+  }
+
+  for i, verdict in results.verdicts {
+    if verdict.outcome is :refused(_) and at_median.verdicts[i].outcome is :tuned(_) {
+      return at_median
+    }
   }
 
   results

@@ -195,3 +195,27 @@ test "the semitone is counted from the median, and not from a pitch that was low
   expect meet_near(results, 2, 529.24) and results.snares_lowered_for == "Weak"
   expect results.verdicts[2].outcome is :refused(:out_of_reach(_))
 }
+
+test "the snares stay at their median if lowering them would cost one its tuning" {
+  // Loosening any bolt of this one would pull the opposite bolt past the limit.
+  jammed = Drum { ..worn("Jammed", 30_000), per_eighth: [300, 92, 14, 0, 0, 0, -21] }
+  var drums: List<Drum> = [snare("A", 30_000), worn("Weak", each(27_000, 29_000))]
+  drums.insert(each(0..3), jammed)
+  results = tune_all(drums)
+  expect meet_near(results, 2, 555.81) and results.snares_lowered_for is none
+  for verdict in results.verdicts {
+    expect (verdict.outcome is :refused(:needs_more_than_limit)) == (verdict.drum.name == "Weak")
+  }
+}
+
+test "a snare that's refused on the way down, but tuned in the end, doesn't hold the others up" {
+  // This one can be 45 cents above the median or 95 below it, and the weak one is 35 below it.
+  coarse = Drum {
+    ..snare("Coarse", 30_000),
+    tensions: List.filled(3, 30_000),
+    per_eighth: [4480, 4480],
+  }
+
+  results = tune_all([snare("A", 28_480), worn("Weak", 27_350), coarse])
+  expect meet_near(results, 3, 512.63) and results.snares_lowered_for == "Coarse"
+}
