@@ -142,7 +142,33 @@ test "a head that beats, and can't be turned, isn't told that it needs no turns"
     result = run_command("", input: corps_of([jammed]))
     expect result.exit_code == 0 and not result.stdout.contains("/8")
     expect not result.stdout.contains("No turns are needed")
+    expect not result.stdout.contains("Warning")
     expect result.stdout.contains("It still beats, but no safe turns were found that improve it.")
+  })
+}
+
+test "turns that leave a head beating come with a warning, and it counts as tuned" with scenarios {
+  with_tool(() => {
+    stuck = """
+      \{"name": "Tenor", "kind": "tenor", "pitch": 270, "diameter_inches": 15,
+       "grams_per_square_meter": 300, "limit": 6000,
+       "per_eighth": [200, 0, 0, -10], "tensions": [6000, 5900, 5900, 6000, 5900, 5900]}
+      """
+    opening = """
+      == Tenor: 270.00 Hz ==
+
+      Warning: after these turns, the head beats 15.54 times a second.
+
+      Step  Bolt  Turn
+         1     2  loosen  2/8
+      """
+    result = run_command("", input: corps_of([stuck]))
+    expect result.stdout.starts_with(opening)
+    expect result.exit_code == 0 and summary_of(result) == """
+      Drum   Target Hz  Hz after  Cents off  Worst beat/s  Steps
+      Tenor     270.00    270.22       +1.4         15.54      8
+
+      """
   })
 }
 

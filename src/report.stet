@@ -7,6 +7,9 @@ import ./pitch { cents_above }
 import ./plan { Plan }
 import ./tuning { Refusal, Tuning }
 
+// Turns that leave a head beating more often than this each second come with a warning.
+const tolerable_beat = 2.0
+
 pub fn describe_corps(results: Results) -> Text {
   var paragraphs = results.verdicts.flat_map(describe_drum)
   paragraphs.append(["== Summary ==\n", summary_table(results.verdicts)])
@@ -74,9 +77,18 @@ fn explain(refusal: Refusal, drum: Drum, target: F64) -> Text {
 }
 
 fn describe_turns(tuning: Tuning) -> List<Text> {
-  if not tuning.plan.steps.is_empty() { return [step_table(tuning.plan), bolt_table(tuning.plan)] }
-  if hertz(tuning.sound.worst_beat()) == "0.00" { return ["No turns are needed.\n"] }
-  ["The head is on pitch. It still beats, but no safe turns were found that improve it.\n"]
+  beat = hertz(tuning.sound.worst_beat())
+  if tuning.plan.steps.is_empty() {
+    if beat == "0.00" { return ["No turns are needed.\n"] }
+    return ["The head is on pitch. It still beats, but no safe turns were found that improve it.\n"]
+  }
+
+  var paragraphs = List<Text>()
+  if (beat.to_float() else panic("a beat prints as a number")) > tolerable_beat {
+    paragraphs.push("Warning: after these turns, the head beats {beat} times a second.\n")
+  }
+
+  paragraphs + [step_table(tuning.plan), bolt_table(tuning.plan)]
 }
 
 fn step_table(plan: Plan) -> Text {

@@ -4,7 +4,7 @@ import math { pi }
 import random
 import ./corps { Corps, Name }
 import ./head { Tension }
-import ./membrane { Membrane }
+import ./membrane { Membrane, Tone }
 import ./pitch { Hertz, Pitch }
 
 type Wobble = Int where -500 <= it <= 500
@@ -184,6 +184,7 @@ fn follow_drum(drum: Drum, target: F64, section: Str, summary: [Text]) -> F64? {
   expect summary[2] == reached.to_fixed(2) and (decimal(summary[3]) - off).abs() <= 0.05
   expect summary[4] == fastest.to_fixed(2)
   expect number(summary[5]) == rows_under(section, "Step").size
+  expect section.contains("Warning") == (summary[5] != "0" and decimal(summary[4]) > 2.0)
   reached
 }
 
@@ -358,4 +359,21 @@ test "the pitch that's printed for the limit is the highest hundredth that can b
   offered = rest.cut(' ').0
   expect not printed_at(drum, offered).contains("this pitch needs")
   expect printed_at(drum, (decimal(offered) + 0.01).to_fixed(2)).contains("this pitch needs")
+}
+
+test "steps come with a warning exactly when the worst beat prints as more than 2.00" {
+  var rng = random.new(1)
+  drum = random_snare(edit rng, "Beating", 550)
+  :tuned(done) = tuning.tune(drum.head(), drum.membrane(), 560.0) else panic("there's room")
+  (beat, printed) = each((1.996, ""), (2.0, ""), (2.004, ""), (2.006, "2.01"), (10.0, "10.00"))
+  mode = each(Mode.one_diameter, Mode.three_diameters)
+  var beating = copy done
+  beating.sound.tones[Int(mode)] = Tone { mode, low: 900.0, high: 900.0 + beat }
+
+  var expected = describe_turns(done)
+  if printed != "" {
+    expected.insert(0, "Warning: after these turns, the head beats {printed} times a second.\n")
+  }
+
+  expect describe_turns(beating) == expected
 }
