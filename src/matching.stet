@@ -6,7 +6,6 @@ import ./pitch { cents_above }
 import ./tuning { Outcome }
 
 const max_lowerings = 8
-const semitone_cents = 100.0
 
 // `target` is in Hz, and `note` is its name if it was given as one.
 pub data Verdict { drum: Drum, target: F64, note: Text?, outcome: Outcome }
@@ -42,14 +41,19 @@ pub fn tune_corps(corps: Corps) -> Results uses nothing {
     }
   }
 
-  claim every a in result.verdicts, b in result.verdicts {
-    if a.drum.kind is :snare and b.drum.kind is :snare { identical(a.target, b.target) }
-  }
+  claim result.snares_share_target()
 
   // Their pitch is lowered only if it wasn't asked for, and only for a snare that's then tuned.
-  claim if result.snares_lowered_for is some(name) {
-    corps.snare_pitch is none and any verdict in result.verdicts {
-      verdict.drum.name == name and verdict.drum.kind is :snare and verdict.outcome is :tuned(_)
+  claim if result.snares_lowered_for is not none { corps.snare_pitch is none }
+  claim result.is_lowered_for_tuned_snare()
+
+  // Unless a pitch was asked for, the snares are at their median, or are said to be lowered and are
+  // at most 100 cents below it. Either way, each one that would be tuned at the median is tuned.
+  claim if corps.snare_pitch is none and median_pitch(corps.drums) is some(middle) {
+    result.is_near_median(middle) and every verdict in result.verdicts {
+      if verdict.drum.kind is :snare and tune_drum(verdict.drum, middle) is :tuned(_) {
+        verdict.outcome is :tuned(_)
+      }
     }
   }
 
@@ -63,6 +67,32 @@ pub fn tune_corps(corps: Corps) -> Results uses nothing {
   unlowered = Results { verdicts, snares_lowered_for: none }
   if corps.snare_pitch is not none { return unlowered }
   lower_snares(unlowered, median else return unlowered)
+}
+
+spec fn Results.snares_share_target(self) -> Bool {
+  every a in @verdicts, b in @verdicts {
+    if a.drum.kind is :snare and b.drum.kind is :snare { identical(a.target, b.target) }
+  }
+}
+
+spec fn Results.is_near_median(self, median: F64) -> Bool {
+  every verdict in @verdicts {
+    if verdict.drum.kind is :snare {
+      if @snares_lowered_for is none {
+        identical(verdict.target, median)
+      } else {
+        verdict.target < median and tuning.interval(median, verdict.target) <= 100.0
+      }
+    }
+  }
+}
+
+// The snare that the others are said to be lowered for, if any, is tuned.
+spec fn Results.is_lowered_for_tuned_snare(self) -> Bool {
+  name = @snares_lowered_for else return true
+  any verdict in @verdicts {
+    verdict.drum.name == name and verdict.drum.kind is :snare and verdict.outcome is :tuned(_)
+  }
 }
 
 // This reads the drum's fields itself, so that it checks `Drum.head` and `Drum.membrane` too.
@@ -89,8 +119,19 @@ fn tune_drum(drum: Drum, target: F64) -> Outcome {
 // Lowers the snares from their median until all can reach their pitch, but at most by a semitone.
 // They stay at the median if one that's tuned there would be refused.
 fn lower_snares(at_median: Results, median: F64) -> Results {
+  proved require at_median.snares_lowered_for is none and at_median.is_near_median(median)
+  claim result.is_near_median(median) and result.is_lowered_for_tuned_snare()
+  claim result.snares_share_target()
+
   var results = at_median
   for _ in 0..max_lowerings {
+    invariant results.is_near_median(median) and results.is_lowered_for_tuned_snare()
+    invariant results.snares_share_target()
+    invariant results.verdicts.size == at_median.verdicts.size
+    invariant every i, verdict in results.verdicts {
+      identical(verdict.drum, at_median.verdicts[i].drum)
+    }
+
     lower = results.verdicts
       .filter(verdict => verdict.drum.kind is :snare and verdict.outcome is :refused(_))
       .filter_map(verdict => lower_meeting(verdict.drum, verdict.target, median))
@@ -125,17 +166,20 @@ fn median_pitch(drums: [Drum]) -> F64? {
     .map(snare => snare.membrane().even_pitch(head.mean_tension(snare.tensions)))
     .sorted_by(pitch => pitch)
   (low, high) = (pitches[(pitches.size - 1) / 2], pitches[pitches.size / 2])
-  if cents_above(high, low) > semitone_cents { high } else { (low + high) / 2.0 }
+  if is_within_semitone(high, low) { (low + high) / 2.0 } else { high }
 }
+
+fn is_within_semitone(high: F64, low: F64) -> Bool { cents_above(high, low) <= 100.0 }
 
 // If this snare can't come up to a pitch, returns a lower one that it does reach, if there is one
 // within a semitone of the median.
 fn lower_meeting(snare: Drum, wanted: F64, median: F64) -> Meeting? {
   claim if result is some(lower) { lower.pitch < wanted and lower.is_lowered_for(snare) }
+  claim if result is some(lower) { tuning.interval(median, lower.pitch) <= 100.0 }
 
   var pitch = min(wanted, tuning.highest_pitch(snare.head(), snare.membrane()))
   for _ in 0..max_lowerings {
-    if cents_above(median, pitch) > semitone_cents { break }
+    if not is_within_semitone(median, pitch) { break }
     match tune_drum(snare, pitch) {
       :tuned(_) if pitch < wanted => return Meeting { pitch, lowered_for: snare.name }
       :refused(:out_of_reach(some(nearest))) if nearest < pitch => pitch = nearest

@@ -120,7 +120,7 @@ pub spec fn is_close_enough(head: Head, membrane: Membrane, reached: F64, target
   off <= 50.0 and off <= max(3.0, interval(one_eighth_sharp, target))
 }
 
-spec fn interval(upper: F64, lower: F64) -> F64 { 1200.0 * (upper / lower).log2() }
+pub spec fn interval(upper: F64, lower: F64) -> F64 { 1200.0 * (upper / lower).log2() }
 
 // No tensions within the limit give a higher pitch than the limit all around.
 pub fn highest_pitch(head: Head, membrane: Membrane) -> F64 { membrane.even_pitch(F64(head.limit)) }
