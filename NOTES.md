@@ -1,7 +1,9 @@
 # Notes
 
 ## Open questions
-None.
+- **Should "The nearest was" be rounded down too?** Only the pitch at the limit is. A jammed head with
+  every bolt at its limit can be told that the nearest was 555.81 Hz, and asking for that is refused,
+  with 555.80 Hz as the pitch at its limit.
 
 ## Rules that must always hold
 1. No step takes any bolt of my drum beyond the head's limit, even a bolt that I'm not turning.

@@ -24,6 +24,10 @@ what it prints for [example.json](example.json):
 Mode (m,n) has m still lines across the head and n still circles, and (0,1) is the drum's pitch. A
 mode with lines is a pair of tones, which split and beat when the tension is uneven.
 
+A drum that's on pitch already gets turns only if they cut its error by at least 0.10. That's its
+worst beat plus its distance from its target in Hz. If turns would leave a head beating more than
+2.00 times a second, a warning comes before them, and the drum still counts as tuned.
+
 It exits with 0 if every drum can be tuned, 1 if any was refused, 2 for bad input and 3 if output was
 lost, or 141 if that's because a pipe was closed. A refused drum gets a reason and no turns, and the
 others still get theirs.
@@ -33,7 +37,7 @@ others still get theirs.
 | Field | Meaning |
 |-|-|
 | `a4_hz` | The band's A4, which notes are counted from. It's 440 if left out. |
-| `snare_pitch` | A pitch for all the snares. If left out, they meet at their median pitch, lowered if one can't reach that. |
+| `snare_pitch` | A pitch for all the snares. If left out, they meet at their median pitch, lowered by up to a semitone if one can't reach that. |
 | `drums` | A list of drums, each with the fields below. |
 
 | Field | Meaning |
@@ -46,6 +50,12 @@ others still get theirs.
 | `limit` | The most tension that any bolt may have, in whole N/m. |
 | `tensions` | The tension at each bolt now, in whole N/m, in order around the rim from bolt 1. |
 | `per_eighth` | The N/m that tightening one bolt by an eighth adds to that bolt, to each of its neighbors, to each of the next two, and so on. A negative number is for a hoop that rocks. |
+
+Set `snare_pitch` when most of the heads are fresh. Otherwise the median is a loose head's pitch, and
+the others are brought down to it.
+
+The limit is on the tension at each bolt. If yours is the material's, leave a margin, since the
+stress inside the head can be about 6% higher.
 
 The head is modeled as an ideal membrane, with no air or shell, so a real drum sounds lower. To allow
 for that, multiply the mass by (printed pitch now / pitch that you hear)².
@@ -71,7 +81,10 @@ Proved, for every drum, from its own tensions, limit, `per_eighth`, size and mas
 - A pitch that you ask for is the drum's target, all snares get the same target, and each drum's
   outcome depends only on that drum and its target. Turning a note into Hz is only tested.
 - If the snares are said to be lowered for one of them, you gave no `snare_pitch`, and that one is
-  tuned. Their median, and how far it's lowered, are only tested.
+  tuned.
+- Without a `snare_pitch`, the snares' target is their median, unless they're said to be lowered.
+  Then it's below the median by at most 100 cents, and every snare that would be tuned at the median
+  is still tuned. Working out the median, and that they're lowered when they can be, are only tested.
 - No report is printed for a file that was rejected. Once a report is printed in full, the exit code
   is 0 if every drum was tuned, and 1 if not.
 
@@ -81,6 +94,8 @@ Checked on every run, with a proof that no turns are given without passing:
 - The drum's predicted pitch ends within 3 cents of its target, or within what one eighth on one
   bolt does if that's more, and never more than 50 cents off. A drum that fails is refused. What one
   eighth adds to the mean tension is only tested, but the 50 cents doesn't depend on it.
+- If the drum is on pitch already, its turns cut its error by at least 0.10. One that fails is left
+  alone. That it does get turns which gain more is only tested.
 
 Only tested:
 - The tones, against published values and against a second solver that uses another method, and
@@ -94,4 +109,6 @@ Only tested:
   proved to be.
 - Reading the file and printing the report. Tests follow the printed steps with their own
   arithmetic, for single drums and for whole corps with lowered and refused snares. They check the
-  limit, each step's size and direction, the totals, the tones and the summary.
+  limit, each step's size and direction, the totals, the tones, the warning and the summary.
+- That you can ask for the pitch that's printed for a head's limit, without being told that it needs
+  more. The rounding is proved never to go up, but printing it and reading it back are only tested.
