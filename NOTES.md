@@ -1,9 +1,9 @@
 # Notes
 
 ## Open questions
-- **Should "The nearest was" be rounded down too?** Only the pitch at the limit is. A jammed head with
-  every bolt at its limit can be told that the nearest was 555.81 Hz, and asking for that is refused,
-  with 555.80 Hz as the pitch at its limit.
+- **Is a tap that's a hair above `tap_limit` beyond it?** Both are rounded down to whole N/m before
+  they're compared. So if they stand for the same tension, the bolt counts as at the limit, and the
+  head isn't refused. On a tenor, 1 N/m is about 0.05 Hz.
 
 ## Rules that must always hold
 1. No step takes any bolt of my drum beyond the head's limit, even a bolt that I'm not turning.
@@ -19,7 +19,12 @@
 8. A drum that's on pitch is never given turns that cut its error by less than 0.10. Its error is its
    worst beat plus its distance from its target in Hz, both unrounded.
 9. The pitch that I'm told a head would sound at its limit is never then refused as needing more than
-   the limit. That one figure is rounded down.
+   the limit. That figure is rounded down, and "The nearest was" never prints above it.
+10. No step takes any bolt above my `tap_limit`, and each `Tap after` is that of the head after
+    exactly the steps so far.
+11. With `heard_hz`, the pitch now is what I heard, and every promise about pitch holds for the
+    corrected pitch. Taps, the other modes and their beats aren't corrected.
+12. Entering the printed `per_eighth` in place of its trial gives the same turns.
 
 ## Other rules
 - A head that's beyond its limit already is refused, and the tuner is told to slacken it and measure
@@ -50,9 +55,24 @@
   the median, and another snare may still lower them.
 - If a snare that's tuned at the median would be refused at the lowered pitch, they all stay at the
   median. No pitch between the two is tried, and the report doesn't say that they were lowered.
+- A drum with taps is tuned as one with the tensions that they stand for. `Tap now`, and a refusal's
+  bolt and limit, are the tuner's own figures, to the nearest tenth. `Tap after` comes from the
+  rounded tension, so it can be below `Tap now` for a bolt that hasn't changed.
+- The taps that a pitch needs are those of the whole N/m that it needs, rounded up to a tenth. So a
+  `tap_limit` of that figure is enough.
+- A trial's `per_eighth` is the mean change in tension at each distance from the bolt, divided by
+  `eighths`. It's rounded to whole N/m, halves away from zero, and zeros are dropped from its end.
+  It's printed as the drum's first paragraph, even if the drum is refused.
 - The same file always gives the same turns.
-- A file with any mistake is rejected whole, and that includes an unknown field.
+- A file with any mistake is rejected whole, and that includes an unknown field, and a null for any
+  field but `pitch` and `snare_pitch`.
+- A drum has `taps` and `tap_limit`, or else `tensions` and `limit`. It has `trial` or `per_eighth`,
+  and not both.
 - A drum has at least 3 bolts. Tensions and limits are 1 to 1,000,000 N/m, diameters 1 to 1,000
-  inches, masses 1 to 100,000 g/m², and a number of Hz is 1 to 20,000.
+  inches, masses 1 to 100,000 g/m², and a number of Hz is 1 to 20,000. A tap or a `tap_limit` has
+  to stand for a tension in that range, and so does each reading before a trial.
 - In `per_eighth`, the first number is 1 to 100,000 and no other is larger in size. The list can't go
   past the opposite bolt, and tightening a bolt has to raise the mean tension.
+- A trial names one of the drum's bolts, turns it by some eighths other than 0, and has one reading
+  for each bolt. Its result has to meet the rules for `per_eighth`.
+- `heard_hz` is 0.5 to 1.25 times the model's pitch now, so a head with no tones now can't have one.
