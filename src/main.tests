@@ -124,6 +124,17 @@ test "the pitch at the limit is rounded down, so that it can be asked for" with 
   })
 }
 
+test "the nearest pitch is never printed above the pitch at the limit" with scenarios {
+  with_tool(() => {
+    jammed = even_snare("Jammed", 30_000, limit: 30_000).replace("345, 100", "300, 92, 14, -21")
+    result = run_command("", input: "\{\"snare_pitch\": 540, \"drums\": [{jammed}]}")
+    expect result.stdout.contains("The nearest was 555.80 Hz.\n")
+    expect result.stdout.contains("(0,1)  555.81 ")
+    expect run_command("", input: "\{\"snare_pitch\": 555.80, \"drums\": [{jammed}]}").exit_code
+      == 0
+  })
+}
+
 test "a head that's slack in part has tones only after its turns" with scenarios {
   with_tool(() => {
     result = run_command("", input: corps_of([tenor.replace("4050, 3900, 3800", "100, 100, 100")]))

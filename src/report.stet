@@ -56,6 +56,7 @@ fn describe_target(verdict: Verdict) -> Text {
 
 fn explain(refusal: Refusal, drum: Drum, target: F64) -> Text {
   limit = "the limit of {drum.limit} N/m"
+  highest = round_down(tuning.highest_pitch(drum.head(), drum.membrane()))
   match refusal {
     :already_beyond_limit => {
       bolt = drum.tensions.find_max_by(tension => tension) else panic("a head has bolts")
@@ -64,14 +65,16 @@ fn explain(refusal: Refusal, drum: Drum, target: F64) -> Text {
     }
     :needs_more_than_limit => {
       needed = drum.membrane().even_tension(target).ceil()
-      highest = round_down(tuning.highest_pitch(drum.head(), drum.membrane()))
       "this pitch needs {needed.to_fixed(0)} N/m, which is beyond {limit}.\n"
         + "With every bolt at the limit, the head would sound {hertz(highest)} Hz."
     }
     :out_of_reach(nearest) => {
       reason = "no way was found to reach this pitch in whole eighths, with the head taut\n"
         + "and every bolt within {limit}."
-      if nearest is some(near) { "{reason} The nearest was {hertz(near)} Hz." } else { reason }
+      near = nearest else return reason
+
+      // Rounding mustn't turn it into a pitch that needs more than the limit.
+      "{reason} The nearest was {hertz(min(near, highest))} Hz."
     }
   }
 }
