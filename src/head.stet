@@ -32,6 +32,13 @@ pub fn Head.mean_effect(self) -> F64 {
   F64(List.filled_by(@bolt_count(), bolt => Int(@effect(0, bolt))).sum()) / F64(@bolt_count())
 }
 
+// Returns why `per_eighth` can't be right for this many bolts, or none if it can.
+pub fn Head.spread_problem(self) -> Str? {
+  if @per_eighth.size > @bolt_count() / 2 + 1 { return "goes further than the opposite bolt" }
+  if @mean_effect() <= 0.0 { return "must raise the mean tension" }
+  none
+}
+
 // Changes `tensions` as a turn of one bolt does. Negative eighths loosen it.
 pub fn Head.apply_turn(self, edit tensions: List<Int>, turned: Size, eighths: Int) {
   claim tensions.size == (old tensions).size

@@ -5,7 +5,7 @@
 import cli
 import io
 import system
-import ./corps
+import ./input
 import ./matching
 import ./report
 
@@ -29,7 +29,7 @@ fn report_error(exit_code: u8, message: Str) -> u8 {
 
 fn main() -> u8 {
   // No report is printed unless the whole file was accepted.
-  claim before io.with_stdout(_) { corps.read_corps returned _ }
+  claim before io.with_stdout(_) { input.read_corps returned _ }
 
   // Once the drums are worked out, exit code 0 means that all were tuned, and 1 that one wasn't.
   claim every matching.tune_corps(_) returned done {
@@ -43,8 +43,8 @@ fn main() -> u8 {
   claim (result == 3) == (io.with_stdout failed _)
 
   options = cli.read<Options>("drumhead") catch e { return cli.report(e) }
-  input = read_input(options.file) catch e { return report_error(exit_bad_input, "{e}") }
-  band = corps.read_corps(input) catch e { return report_error(exit_bad_input, e.message) }
+  bytes = read_input(options.file) catch e { return report_error(exit_bad_input, "{e}") }
+  band = input.read_corps(bytes) catch e { return report_error(exit_bad_input, e.message) }
   results = matching.tune_corps(band)
   io.with_stdout(print => print(report.describe_corps(results))) catch e {
     return report_error(exit_output_lost, "the output is incomplete: {e.text()}")

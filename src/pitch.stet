@@ -2,6 +2,8 @@
 
 pub type Hertz = F64 where 1.0 <= it <= 20_000.0
 
+pub const standard_a4: Hertz = 440.0
+
 // A note is counted in semitones above A4, in equal temperament.
 pub type Pitch = hertz(Hertz) | note(name: Text, semitones: Int)
 

@@ -1,0 +1,81 @@
+// The file that the tuner writes, and how it becomes a corps.
+import json { Json }
+import scan
+import unicode
+import ./corps { Corps, Drum, Kind, Name }
+import ./head { Head, Spread, Tension, Tensions }
+import ./membrane { GramsPerSquareMeter, Inches }
+import ./pitch { Hertz, Pitch, standard_a4 }
+
+data File { a4_hz: Hertz = standard_a4, snare_pitch: Pitch?, drums: List<Entry> }
+  where not drums.is_empty(), "the file must list at least one drum",
+    has_distinct_names(drums), "the file must give each drum a different name"
+
+// A drum as the tuner wrote it.
+data Entry {
+  name: Name,
+  kind: Kind,
+  diameter_inches: Inches,
+  grams_per_square_meter: GramsPerSquareMeter,
+  limit: Tension,
+  tensions: Tensions,
+  per_eighth: Spread,
+  pitch: Pitch?,
+}
+  where kind is :snare or pitch is not none, "a tenor needs a pitch",
+    kind is :tenor or pitch is none, "snares share one pitch, so set snare_pitch instead"
+
+File is Json
+
+pub data BadFile { message: Text }
+
+// What's wrong with a drum. `field` is none if the fault lies between its fields.
+data Mistake { field: Text? = none, problem: Text }
+
+pub fn read_corps(bytes: [u8]) -> Corps {
+  file = decode(bytes)
+  var drums = List<Drum>()
+  for i, entry in file.drums {
+    drum = entry.drum() catch mistake {
+      path = if mistake.field is some(field) { "drums[{i}].{field}" } else { "drums[{i}]" }
+      fail BadFile { message: "\"{path}\": {mistake.problem}" }
+    }
+
+    drums.push(drum)
+  }
+
+  Corps { a4_hz: file.a4_hz, snare_pitch: file.snare_pitch, drums }
+}
+
+fn decode(bytes: [u8]) -> File {
+  text = bytes.utf8() else fail BadFile { message: "the file isn't UTF-8" }
+  json.decode_strict<File>(text, accepts_non_finite: false) catch e {
+    if e.cause is :not_json and e.offset is some(offset) {
+      at = scan.position(text, offset)
+      fail BadFile { message: "the file isn't valid JSON at line {at.line}, column {at.column}" }
+    }
+
+    fail BadFile { message: "{e}" }
+  }
+}
+
+// With two drums of one name, one could be given the other's turns.
+fn has_distinct_names(drums: [Entry]) -> Bool {
+  Set.of(drums.map(drum => unicode.name_key(drum.name))).size == drums.size
+}
+
+fn Entry.drum(self) -> Drum {
+  head = Head { tensions: @tensions, limit: @limit, per_eighth: @per_eighth }
+  if head.spread_problem() is some(problem) { fail Mistake { problem: "per_eighth {problem}" } }
+
+  Drum {
+    name: @name,
+    kind: @kind,
+    diameter_inches: @diameter_inches,
+    grams_per_square_meter: @grams_per_square_meter,
+    limit: head.limit,
+    tensions: head.tensions,
+    per_eighth: head.per_eighth,
+    pitch: @pitch,
+  }
+}
