@@ -19,6 +19,7 @@ pub data Drum {
   limit: Tension,
   tensions: Tensions,
   per_eighth: Spread,
+  is_from_trial: Bool = false,  // whether `per_eighth` was worked out from a trial turn
   pitch: Pitch?,
 }
   where (kind is :snare) == (pitch is none),

@@ -3,9 +3,10 @@ import json { Json }
 import scan
 import unicode
 import ./corps { Corps, Drum, Kind, Name }
-import ./head { Head, Spread, Tension, Tensions }
+import ./head { Change, Head, Spread, Tension, Tensions }
 import ./membrane { GramsPerSquareMeter, Inches }
 import ./pitch { Hertz, Pitch, standard_a4 }
+import ./trial { Trial }
 
 data File { a4_hz: Hertz = standard_a4, snare_pitch: Pitch?, drums: List<Entry> }
   where not drums.is_empty(), "the file must list at least one drum",
@@ -19,13 +20,19 @@ data Entry {
   grams_per_square_meter: GramsPerSquareMeter,
   limit: Tension,
   tensions: Tensions,
-  per_eighth: Spread,
-  pitch: Pitch?,
+  per_eighth: Spread?,
+  trial: TrialEntry?,
+  pitch: Pitch??,  // the only field that may be null
 }
-  where kind is :snare or pitch is not none, "a tenor needs a pitch",
-    kind is :tenor or pitch is none, "snares share one pitch, so set snare_pitch instead"
+  where kind is :snare or pitch is some(some(_)), "a tenor needs a pitch",
+    kind is :tenor or pitch is not some(some(_)),
+    "snares share one pitch, so set snare_pitch instead"
+
+// Bolts count from 1 here.
+data TrialEntry { bolt: Int, eighths: Int, before: List<Tension> }
 
 File is Json
+Entry is Json { null_is_none = false }
 
 pub data BadFile { message: Text }
 
@@ -65,8 +72,11 @@ fn has_distinct_names(drums: [Entry]) -> Bool {
 }
 
 fn Entry.drum(self) -> Drum {
-  head = Head { tensions: @tensions, limit: @limit, per_eighth: @per_eighth }
-  if head.spread_problem() is some(problem) { fail Mistake { problem: "per_eighth {problem}" } }
+  head = Head { tensions: @tensions, limit: @limit, per_eighth: @spread(@tensions) }
+  if head.spread_problem() is some(problem) {
+    if @trial is none { fail Mistake { problem: "per_eighth {problem}" } }
+    fail Mistake { field: "trial", problem: "gives per_eighth {head.per_eighth}, which {problem}" }
+  }
 
   Drum {
     name: @name,
@@ -76,6 +86,43 @@ fn Entry.drum(self) -> Drum {
     limit: head.limit,
     tensions: head.tensions,
     per_eighth: head.per_eighth,
-    pitch: @pitch,
+    is_from_trial: @trial is not none,
+    pitch: @pitch else none,
   }
+}
+
+fn Entry.spread(self, tensions: Tensions) -> Spread {
+  match (@per_eighth, @trial) {
+    (some(given), none) => given
+    (none, some(trial)) => spread_from(@checked_trial(trial, tensions))
+    (none, none) => fail Mistake { problem: "a drum needs per_eighth or a trial" }
+    (some(_), some(_)) => fail Mistake { problem: "give per_eighth or a trial, but not both" }
+  }
+}
+
+fn Entry.checked_trial(self, trial: TrialEntry, after: Tensions) -> Trial {
+  if not (1 <= trial.bolt <= after.size) {
+    fail Mistake { field: "trial.bolt", problem: "must be 1 to {after.size}" }
+  }
+
+  if trial.eighths == 0 {
+    fail Mistake { field: "trial.eighths", problem: "can't be 0" }
+  }
+
+  if trial.before.size != after.size {
+    fail Mistake { field: "trial.before", problem: "must list all {after.size} bolts" }
+  }
+
+  Trial { bolt: trial.bolt - 1, eighths: trial.eighths, before: trial.before, after }
+}
+
+fn spread_from(trial: Trial) -> Spread {
+  changes = trial.per_eighth()
+  forbidden = Mistake {
+    field: "trial",
+    problem: "gives per_eighth {changes}, which must begin with a number from 1 to 100000, and "
+      + "have none that's larger in size",
+  }
+
+  Spread.of(changes.map(change => Change.of(change) else fail forbidden)) else fail forbidden
 }

@@ -331,6 +331,75 @@ test "the snares aren't lowered for a weak one if a jammed one would be refused"
   })
 }
 
+test "a trial turn gives per_eighth, even from readings beyond the limit" with scenarios {
+  with_tool(() => {
+    file = """
+      \{"drums": [\{"name": "Odd", "kind": "tenor", "diameter_inches": 15,
+       "grams_per_square_meter": 300, "pitch": 240, "limit": 4400,
+       "tensions": [4260, 4180, 4290, 4210, 4150, 4230, 4270], "trial": \{"bolt": 1,
+       "eighths": -4, "before": [4502, 4264, 4280, 4211, 4150, 4220, 4350]}}]}
+      """
+    expected = """
+      == Odd: 240.00 Hz ==
+
+      From the trial turn, per_eighth is [61, 21, -3].
+
+      Step  Bolt  Turn
+         1     1  loosen  1/8
+         2     4  tighten 1/8
+         3     7  tighten 1/8
+         4     3  loosen  1/8
+         5     6  loosen  1/8
+         6     2  tighten 2/8
+         7     5  tighten 2/8
+         8     2  tighten 1/8
+
+      Bolt  Total        N/m now  N/m after
+         1  loosen  1/8     4260       4289
+         2  tighten 3/8     4180       4315
+         3  loosen  1/8     4290       4310
+         4  tighten 1/8     4210       4286
+         5  tighten 2/8     4150       4272
+         6  loosen  1/8     4230       4232
+         7  tighten 1/8     4270       4274
+
+      Mode   Hz now           Beats/s  Hz after         Beats/s
+      (0,1)  238.49                 -  240.05                 -
+      (1,1)  379.11 & 380.87     1.77  382.38 & 382.56     0.18
+      (2,1)  509.12 & 509.40     0.28  512.58 & 512.67     0.09
+      (0,2)  547.50                 -  551.01                 -
+      (3,1)  632.67 & 632.70     0.03  636.84 & 636.86     0.02
+
+      == Summary ==
+
+      Drum  Target Hz  Hz after  Cents off  Worst beat/s  Steps
+      Odd      240.00    240.05       +0.3          0.18      8
+
+      """
+    expect run_command("", input: file) == CommandResult { stdout: expected }
+  })
+}
+
+test "a trial's per_eighth comes first, and gives the same report when it's entered"
+    with scenarios {
+  with_tool(() => {
+    // The first head is tuned, the second is refused, and the third is slack in part.
+    (limit, tension) = each(("6000", "3950"), ("4000", "3950"), ("6000", "100"))
+    given = tenor.replace("6000", limit).replace("3950, 4050", "{tension}, {tension}")
+    before = "[3990, 3880, 3800, {tension}, {tension}, 3880]"
+    trial = "\"trial\": \{\"bolt\": 1, \"eighths\": 1, \"before\": {before}}"
+    tried = given.replace(`"per_eighth": [60, 20]`, trial)
+
+    plain = run_command("", input: corps_of([given]))
+    heading = "== Tenor: A3, 220.00 Hz ==\n\n"
+    rest = plain.stdout.strip_prefix(heading) else panic("a report begins with its drum")
+    expect run_command("", input: corps_of([tried])) == CommandResult {
+      ..plain,
+      stdout: "{heading}From the trial turn, per_eighth is [60, 20].\n\n{rest}",
+    }
+  })
+}
+
 fn expect_rejected(input: Str, message: Str) {
   expect run_command("", input: input)
     == CommandResult { exit_code: 2, stderr: "drumhead: {message}\n" }

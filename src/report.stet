@@ -28,6 +28,10 @@ pub fn describe_corps(results: Results) -> Text {
 fn describe_drum(verdict: Verdict) -> List<Text> {
   drum = verdict.drum
   var paragraphs: List<Text> = ["== {drum.name}: {describe_target(verdict)} ==\n"]
+  if drum.is_from_trial {
+    paragraphs.push("From the trial turn, per_eighth is {drum.per_eighth}.\n")
+  }
+
   var sounds = List<(Str, Sound)>()
   if drum.membrane().sound(drum.tensions) is some(now) {
     sounds.push(("now", now))

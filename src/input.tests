@@ -1,0 +1,64 @@
+const tenor = """
+  \{"name": "Tenor", "kind": "tenor", "pitch": 240, "diameter_inches": 15,
+   "grams_per_square_meter": 300, "limit": 4400, "tensions": [4260, 4180, 4290, 4210],
+   "per_eighth": [60, 20]}
+  """
+
+const trial_turn = `"trial": {"bolt": 2, "eighths": 2, "before": [4220, 4060, 4250, 4210]}`
+
+fn with_trial(drum: Str) -> Text { drum.replace(`"per_eighth": [60, 20]`, trial_turn) }
+
+// Reads a file in which this drum comes second.
+fn read_drum(drum: Str) -> Drum {
+  read_corps("\{\"drums\": [{tenor.replace("Tenor", "First")}, {drum}]}").drums[1]
+}
+
+fn expect_rejected(drum: Str, field: Str, problem: Str) {
+  expect read_drum(drum) fails BadFile { message: "\"drums[1]{field}\": {problem}" }
+}
+
+test "a trial gives the same drum as its per_eighth does" {
+  expect read_drum(with_trial(tenor)) == Drum { ..read_drum(tenor), is_from_trial: true }
+}
+
+test "a drum has a trial or per_eighth, and not both" {
+  both = tenor.replace(`"per_eighth"`, "{trial_turn}, \"per_eighth\"")
+  expect_rejected(both, "", "give per_eighth or a trial, but not both")
+  neither = tenor.replace(",\n \"per_eighth\": [60, 20]", "")
+  expect_rejected(neither, "", "a drum needs per_eighth or a trial")
+}
+
+test "a mistake in a trial is named" {
+  (from, to, field, problem) = each(
+    (`"bolt": 2`, `"bolt": 0`, ".trial.bolt", "must be 1 to 4"),
+    (`"bolt": 2`, `"bolt": 5`, ".trial.bolt", "must be 1 to 4"),
+    (`"eighths": 2`, `"eighths": 0`, ".trial.eighths", "can't be 0"),
+    (`"eighths": 2`, `"eighths": 1.5`, ".trial.eighths", "must be a whole number"),
+    ("[4220, ", "[", ".trial.before", "must list all 4 bolts"),
+    ("[4220, ", "[4220, 4220, ", ".trial.before", "must list all 4 bolts"),
+    ("4060", "0", ".trial.before[1]", "must be 1 to 1000000"),
+    ("4060", "1000001", ".trial.before[1]", "must be 1 to 1000000"),
+    ("4060", "4060.5", ".trial.before[1]", "must be a whole number"),
+  )
+  expect_rejected(with_trial(tenor).replace(from, to), field, problem)
+}
+
+test "a trial's result has to meet the rules for per_eighth" {
+  out_of_range = "must begin with a number from 1 to 100000, and have none that's larger in size"
+  (from, to, result, problem) = each(
+    (`"eighths": 2`, `"eighths": -2`, "[-60, -20]", out_of_range),
+    (`"eighths": 2`, `"eighths": 999`, "[]", out_of_range),
+    ("4060", "4150", "[15, 20]", out_of_range),
+    ("4180", "204062", "[100001, 20]", out_of_range),
+    ("4220, 4060, 4250", "4320, 4060, 4350", "[60, -30]", "must raise the mean tension"),
+  )
+  drum = with_trial(tenor).replace(from, to)
+  expect_rejected(drum, ".trial", "gives per_eighth {result}, which {problem}")
+}
+
+test "only a pitch may be null" {
+  snare = tenor.replace(`"tenor", "pitch": 240`, `"snare", "pitch": null`)
+  expect read_drum(snare).pitch is none
+  expect_rejected(tenor.replace("240", "null"), "", "a tenor needs a pitch")
+  expect_rejected(tenor.replace("[60, 20]", "null"), ".per_eighth", "is null")
+}
