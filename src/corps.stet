@@ -11,6 +11,9 @@ pub type Name = Text where is_name(it), "must be one line of text that isn't bla
 
 pub type Kind = snare | tenor
 
+// The tuner's own figures in Hz, which a drum's tensions and limit stand for.
+pub data Taps { now: List<Hertz>, limit: Hertz }
+
 pub data Drum {
   name: Name,
   kind: Kind,
@@ -18,11 +21,13 @@ pub data Drum {
   grams_per_square_meter: GramsPerSquareMeter,
   limit: Tension,
   tensions: Tensions,
+  taps: Taps? = none,
   per_eighth: Spread,
   is_from_trial: Bool = false,  // whether `per_eighth` was worked out from a trial turn
   pitch: Pitch?,
 }
   where (kind is :snare) == (pitch is none),
+    taps is not some(own) or own.now.size == tensions.size,
     Head { tensions, limit, per_eighth }.spread_problem() is none
 
 fn is_name(text: Str) -> Bool {

@@ -2,9 +2,9 @@
 import json { Json }
 import scan
 import unicode
-import ./corps { Corps, Drum, Kind, Name }
+import ./corps { Corps, Drum, Kind, Name, Taps }
 import ./head { Change, Head, Spread, Tension, Tensions }
-import ./membrane { GramsPerSquareMeter, Inches }
+import ./membrane { GramsPerSquareMeter, Inches, Membrane }
 import ./pitch { Hertz, Pitch, standard_a4 }
 import ./trial { Trial }
 
@@ -18,8 +18,10 @@ data Entry {
   kind: Kind,
   diameter_inches: Inches,
   grams_per_square_meter: GramsPerSquareMeter,
-  limit: Tension,
-  tensions: Tensions,
+  limit: Tension?,
+  tensions: Tensions?,
+  tap_limit: Hertz?,
+  taps: TapList?,
   per_eighth: Spread?,
   trial: TrialEntry?,
   pitch: Pitch??,  // the only field that may be null
@@ -28,8 +30,10 @@ data Entry {
     kind is :tenor or pitch is not some(some(_)),
     "snares share one pitch, so set snare_pitch instead"
 
-// Bolts count from 1 here.
-data TrialEntry { bolt: Int, eighths: Int, before: List<Tension> }
+type TapList = List<Hertz> where it.size >= 3, "must list at least 3 bolts"
+
+// Bolts count from 1 here. `before` is in Hz if the drum has taps, and otherwise in N/m.
+data TrialEntry { bolt: Int, eighths: Int, before: List<F64> }
 
 File is Json
 Entry is Json { null_is_none = false }
@@ -72,7 +76,8 @@ fn has_distinct_names(drums: [Entry]) -> Bool {
 }
 
 fn Entry.drum(self) -> Drum {
-  head = Head { tensions: @tensions, limit: @limit, per_eighth: @spread(@tensions) }
+  (tensions, limit, taps) = @readings()
+  head = Head { tensions, limit, per_eighth: @spread(tensions) }
   if head.spread_problem() is some(problem) {
     if @trial is none { fail Mistake { problem: "per_eighth {problem}" } }
     fail Mistake { field: "trial", problem: "gives per_eighth {head.per_eighth}, which {problem}" }
@@ -85,10 +90,52 @@ fn Entry.drum(self) -> Drum {
     grams_per_square_meter: @grams_per_square_meter,
     limit: head.limit,
     tensions: head.tensions,
+    taps,
     per_eighth: head.per_eighth,
     is_from_trial: @trial is not none,
     pitch: @pitch else none,
   }
+}
+
+// Returns the tensions and the limit, and the taps that they stand for if they were given that way.
+fn Entry.readings(self) -> (Tensions, Tension, Taps?) {
+  match (@tensions, @taps) {
+    (some(tensions), none) => {
+      if @tap_limit is not none {
+        fail Mistake { problem: "with tensions, give limit, not tap_limit" }
+      }
+
+      limit = @limit else fail Mistake { field: "limit", problem: "is needed" }
+      (tensions, limit, none)
+    }
+    (none, some(now)) => {
+      if @limit is not none {
+        fail Mistake { problem: "with taps, give tap_limit, not limit" }
+      }
+
+      limit = @tap_limit else fail Mistake { field: "tap_limit", problem: "is needed" }
+      tensions = List.filled_by(now.size, bolt => @tension_of(now[bolt], "taps[{bolt}]"))
+      (tensions, @tension_of(limit, "tap_limit"), Taps { now, limit })
+    }
+    (none, none) => fail Mistake { problem: "a drum needs taps or tensions" }
+    (some(_), some(_)) => fail Mistake { problem: "give taps or tensions, but not both" }
+  }
+}
+
+// Returns the tension that a reading in this drum's unit stands for.
+fn Entry.tension_of(self, reading: F64, field: Str) -> Tension {
+  if @taps is none {
+    if reading != reading.floor() { fail Mistake { field, problem: "must be a whole number" } }
+    return reading.to_int(1, 1_000_000) else fail Mistake { field, problem: "must be 1 to 1000000" }
+  }
+
+  tap = Hertz.of(reading) else fail Mistake { field, problem: "must be 1.0 to 20000.0" }
+  @membrane().tap_tension(tap)
+    else fail Mistake { field, problem: "must stand for a tension of 1 to 1000000 N/m" }
+}
+
+fn Entry.membrane(self) -> Membrane {
+  Membrane { diameter: @diameter_inches, density: @grams_per_square_meter }
 }
 
 fn Entry.spread(self, tensions: Tensions) -> Spread {
@@ -113,7 +160,8 @@ fn Entry.checked_trial(self, trial: TrialEntry, after: Tensions) -> Trial {
     fail Mistake { field: "trial.before", problem: "must list all {after.size} bolts" }
   }
 
-  Trial { bolt: trial.bolt - 1, eighths: trial.eighths, before: trial.before, after }
+  before = List.filled_by(after.size, i => @tension_of(trial.before[i], "trial.before[{i}]"))
+  Trial { bolt: trial.bolt - 1, eighths: trial.eighths, before, after }
 }
 
 fn spread_from(trial: Trial) -> Spread {

@@ -62,3 +62,56 @@ test "only a pitch may be null" {
   expect_rejected(tenor.replace("240", "null"), "", "a tenor needs a pitch")
   expect_rejected(tenor.replace("[60, 20]", "null"), ".per_eighth", "is null")
 }
+
+// On this head, a tap of 378.2 Hz stands for 4187.3 N/m, and one of 5844.626 Hz for a million.
+const tapped = """
+  \{"name": "Tenor", "kind": "tenor", "pitch": 240, "diameter_inches": 15,
+   "grams_per_square_meter": 300, "tap_limit": 380, "taps": [378.2, 376.5, 383.0, 377.4],
+   "trial": \{"bolt": 3, "eighths": 2, "before": [378.2, 374.7, 377.6, 375.6]}}
+  """
+
+test "taps, their limit and a trial's readings stand for tensions, rounded down" {
+  drum = read_drum(tapped)
+  expect drum.tensions == [4187, 4149, 4294, 4169] and drum.limit == 4227
+  expect drum.per_eighth == [61, 20]
+  expect drum.taps == Taps { now: [378.2, 376.5, 383.0, 377.4], limit: 380.0 }
+}
+
+test "a drum has taps and a tap_limit, or tensions and a limit" {
+  (drum, field, problem) = each(
+    (
+      tapped.replace(`"taps"`, `"tensions": [9, 9, 9, 9], "taps"`),
+      "",
+      "give taps or tensions, but not both",
+    ),
+    (
+      tenor.replace(`"tensions": [4260, 4180, 4290, 4210],`, ""),
+      "",
+      "a drum needs taps or tensions",
+    ),
+    (tapped.replace("tap_limit", "limit"), "", "with taps, give tap_limit, not limit"),
+    (tapped.replace("380,", `380, "limit": 4400,`), "", "with taps, give tap_limit, not limit"),
+    (tenor.replace("limit", "tap_limit"), "", "with tensions, give limit, not tap_limit"),
+    (
+      tenor.replace("4400,", `4400, "tap_limit": 380,`),
+      "",
+      "with tensions, give limit, not tap_limit",
+    ),
+    (tapped.replace(`"tap_limit": 380,`, ""), ".tap_limit", "is needed"),
+    (tenor.replace(`"limit": 4400,`, ""), ".limit", "is needed"),
+    (tapped.replace("378.2, 376.5, ", ""), ".taps", "must list at least 3 bolts"),
+  )
+  expect_rejected(drum, field, problem)
+}
+
+test "a tap is rejected if it, or the tension that it stands for, is out of range" {
+  (from, field) = each(("376.5", ".taps[1]"), ("380", ".tap_limit"), ("374.7", ".trial.before[1]"))
+  expect_rejected(tapped.replace(from, each("0.99", "20000.1")), field, "must be 1.0 to 20000.0")
+  drum = tapped.replace(from, each("5.8", "5844.629"))
+  expect_rejected(drum, field, "must stand for a tension of 1 to 1000000 N/m")
+}
+
+test "a tap is accepted at both ends of the range of tensions" {
+  expect read_drum(tapped.replace("380", "5.9")).limit == 1
+  expect read_drum(tapped.replace("380", "5844.628")).limit == 1_000_000
+}

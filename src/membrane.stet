@@ -2,6 +2,8 @@
 import math { pi }
 import ./basis
 import ./eigen { Eigenpair }
+import ./head { Tension }
+import ./pitch { Hertz }
 import ./stress
 
 // These ranges are far wider than any drum needs, and keep every pitch finite.
@@ -98,6 +100,17 @@ pub fn Membrane.even_tension(self, pitch: F64) -> F64 {
   claim if 0.001 <= pitch <= 1_000_000.0 { (@textbook_pitch(result) - pitch).abs() <= 1.0e-6 }
 
   (pitch / @even_pitch(1.0)).powi(2)
+}
+
+const tap_zero = basis.shapes[Mode.one_diameter.shapes()[0]].zero
+
+// Returns the Hz that a tuner reads beside a bolt with this tension. That's taken to be mode (1,1)
+// of a head with the same tension all around.
+pub fn Membrane.tap(self, tension: F64) -> F64 { @frequency(tap_zero.powi(2) * tension) }
+
+// Returns the tension that a tap stands for, rounded down, or none if that's out of range.
+pub fn Membrane.tap_tension(self, tap: Hertz) -> Tension? {
+  Tension.of(try (tap / @tap(1.0)).powi(2).floor().to_int())
 }
 
 // Returns two rows of weights, one weight for each bolt. On a nearly even head, the pair's beat is

@@ -18,6 +18,15 @@ test "an even head has the textbook's tones, and no beats" {
   }
 }
 
+test "a tap is mode (1,1) of an even head, and stands for its tension rounded down" {
+  tension = each(2, 4000, 999_999)
+  tap = tenor_sound(List.filled(6, tension)).tones[Int(Mode.one_diameter)].low
+  expect (tenor.tap(F64(tension)) - tap).abs() < 1.0e-5
+  expect tenor.tap_tension(tap + 0.0001) == tension
+  expect tenor.tap_tension(tap - 0.0001) == tension - 1
+  expect tenor.tap_tension(tenor.tap(F64(tension) + 0.99)) == tension
+}
+
 test "a pair splits when the rim has twice as many tight spots as it has diameters" {
   // Two spots also split the next pair a little, by mixing one of its tones with mode (0,2).
   two_spots = Uneven.two_spots.tensions
