@@ -331,6 +331,52 @@ test "the snares aren't lowered for a weak one if a jammed one would be refused"
   })
 }
 
+test "a drum with taps is told what each bolt should read" with scenarios {
+  with_tool(() => {
+    file = """
+      \{"a4_hz": 480, "drums": [\{"name": "High", "kind": "tenor", "diameter_inches": 15,
+       "grams_per_square_meter": 300, "pitch": "A3",
+       "taps": [383.2, 376.5, 371.9, 377.4, 384.1, 377.8], "tap_limit": 450,
+       "per_eighth": [60, 20, 4]}]}
+      """
+    expected = """
+      == High: A3, 240.00 Hz ==
+
+      Step  Bolt  Turn         Tap after
+         1     1  loosen  2/8      377.8
+         2     4  tighten 1/8      380.1
+         3     2  tighten 2/8      380.3
+         4     5  loosen  2/8      379.2
+         5     3  tighten 2/8      379.3
+         6     6  tighten 2/8      380.1
+         7     3  tighten 1/8      382.0
+         8     6  tighten 1/8      382.8
+
+      Bolt  Total        Tap now  Tap after
+         1  loosen  2/8    383.2      382.5
+         2  tighten 2/8    376.5      383.5
+         3  tighten 3/8    371.9      382.0
+         4  tighten 1/8    377.4      381.9
+         5  loosen  2/8    384.1      382.5
+         6  tighten 3/8    377.8      382.8
+
+      Mode   Hz now           Beats/s  Hz after         Beats/s
+      (0,1)  237.51                 -  240.07                 -
+      (1,1)  377.20 & 379.64     2.44  382.35 & 382.68     0.32
+      (2,1)  506.82 & 507.38     0.55  512.66 & 512.70     0.05
+      (0,2)  545.32                 -  551.06                 -
+      (3,1)  629.97 & 630.00     0.03  636.92 & 636.92     0.00
+
+      == Summary ==
+
+      Drum  Target Hz  Hz after  Cents off  Worst beat/s  Steps
+      High     240.00    240.07       +0.5          0.32      8
+
+      """
+    expect run_command("", input: file) == CommandResult { stdout: expected }
+  })
+}
+
 test "a trial turn gives per_eighth, even from readings beyond the limit" with scenarios {
   with_tool(() => {
     file = """

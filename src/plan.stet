@@ -72,3 +72,14 @@ pub fn Plan.try_step(edit self, step: Step) -> Bool {
   @steps.push(step)
   true
 }
+
+// Returns, for each step, the tension at the bolt that it turned once it's made.
+pub fn Plan.turned_tensions(self) -> List<Int> {
+  var tensions = @head.tensions.map(tension => Int(tension)), turned = List<Int>()
+  for step in @steps {
+    @head.apply_turn(edit tensions, step.bolt, step.eighths)
+    turned.push(tensions[step.bolt])
+  }
+
+  turned
+}

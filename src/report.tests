@@ -2,7 +2,7 @@
 // what happens with what the report promised.
 import math { pi }
 import random
-import ./corps { Corps, Name }
+import ./corps { Corps, Name, Taps }
 import ./head { Tension }
 import ./membrane { Membrane, Tone }
 import ./pitch { Hertz, Pitch }
@@ -43,6 +43,16 @@ fn turn_bolt(drum: Drum, edit tensions: List<Int>, bolt: Int, amount: Int) {
   }
 }
 
+fn textbook_tap(drum: Drum, tension: F64) -> F64 {
+  speed = (1000.0 * tension / drum.grams_per_square_meter).sqrt()
+  3.831705970207512 * speed / (pi * 0.0254 * drum.diameter_inches)
+}
+
+// Returns how a tension should be printed for this drum.
+fn shown(drum: Drum, tension: Int) -> Text {
+  if drum.taps is none { "{tension}" } else { textbook_tap(drum, F64(tension)).to_fixed(1) }
+}
+
 // Checks the steps and the totals, and returns the tensions that the steps end with.
 fn follow_steps(drum: Drum, report: Str) -> List<Int> {
   count = drum.tensions.size
@@ -58,6 +68,12 @@ fn follow_steps(drum: Drum, report: Str) -> List<Int> {
     totals[bolt] += amount
     turn_bolt(drum, edit tensions, bolt, amount)
     expect tensions.all(tension => 0 < tension <= drum.limit)
+    if drum.taps is some(taps) {
+      expect tensions.all(tension => textbook_tap(drum, F64(tension)) <= taps.limit)
+      expect step[4..] == [shown(drum, tensions[bolt])]
+    } else {
+      expect step.size == 4
+    }
   }
 
   if report.contains("No turns are needed") or report.contains("no safe turns were found") {
@@ -65,8 +81,12 @@ fn follow_steps(drum: Drum, report: Str) -> List<Int> {
   } else {
     expect stated.map(row => number(row[0])) == List.filled_by(count, bolt => bolt + 1)
     expect stated_totals == totals
-    expect stated.map(row => Tension(number(row[row.size - 2]))) == drum.tensions
-    expect stated.map(row => number(row[row.size - 1])) == tensions
+    expect stated.map(row => row[row.size - 2]) == match drum.taps {
+      some(taps) => taps.now.map(tap => tap.to_fixed(1))
+      none => drum.tensions.map(tension => "{tension}")
+    }
+
+    expect stated.map(row => row[row.size - 1]) == tensions.map(tension => shown(drum, tension))
   }
 
   tensions
@@ -158,7 +178,13 @@ fn follow_drum(drum: Drum, target: F64, section: Str, summary: [Text]) -> F64? {
   needed = (target / textbook_pitch(drum, 1.0)).powi(2)
   is_too_high = needed > F64(drum.limit) + 1.0e-6  // A lowered pitch can be the limit's own.
   expect section.contains("Refused: bolt") == is_overtightened(drum)
-  expect section.contains("Refused: this pitch needs {needed.ceil()} N/m")
+  need = if drum.taps is none {
+    "{needed.ceil()} N/m"
+  } else {
+    "taps of {((10.0 * textbook_tap(drum, needed.ceil())).ceil() / 10.0).to_fixed(1)} Hz"
+  }
+
+  expect section.contains("Refused: this pitch needs {need}")
     == (is_too_high and not is_overtightened(drum))
   if section.contains("Refused") {
     expect not section.contains("/8") and summary[2..] == ["refused"]
@@ -370,10 +396,67 @@ test "steps come with a warning exactly when the worst beat prints as more than 
   var beating = copy done
   beating.sound.tones[Int(mode)] = Tone { mode, low: 900.0, high: 900.0 + beat }
 
-  var expected = describe_turns(done)
+  var expected = describe_turns(done, drum)
   if printed != "" {
     expected.insert(0, "Warning: after these turns, the head beats {printed} times a second.\n")
   }
 
-  expect describe_turns(beating) == expected
+  expect describe_turns(beating, drum) == expected
+}
+
+// Returns the same drum with taps, each somewhere among those that stand for its tension.
+fn with_taps(drum: Drum, edit rng: random.Rng) -> Drum {
+  var figures = List<Hertz>()
+  for tension in drum.tensions + [drum.limit] {
+    figures.push(textbook_tap(drum, F64(tension) + 0.01 + 0.98 * rng.float()))
+  }
+
+  limit = figures.pop() else panic("the limit is last")
+  Drum { ..drum, taps: Taps { now: figures, limit } }
+}
+
+test "the printed taps are those of the steps so far, and none passes the tap_limit" (seed: u16) {
+  var rng = random.new(seed), drums = random_drums(edit rng)
+  weak = share_of_median(drums, 0.958)
+  drums.push(random_snare(edit rng, "Over", 600, room: -0.001))
+  drums.push(random_snare(edit rng, "Weak", weak, room: 0.01))
+  drums.push(Drum {
+    ..random_snare(edit rng, "Worn", 300, room: 0.0),
+    kind: :tenor,
+    pitch: :hertz(330.0),
+  })
+
+  for edit drum in drums { drum = with_taps(drum, edit rng) }
+  expect follow_corps(Corps { snare_pitch: none, drums })
+    == Followed { refused: ["Over", "Worn"], lowered_for: "Weak" }
+}
+
+test "a refusal gives the tuner's own taps, and not those of their rounded tensions" {
+  // On so light a head, 1 N/m is more than 1 Hz.
+  var rng = random.new(1)
+  light = Drum {
+    ..random_snare(edit rng, "Light", 550),
+    diameter_inches: 15.0,
+    grams_per_square_meter: 3.0,
+    limit: 42,
+    tensions: [41, 43, 41],
+    taps: Taps { now: [375.0, 387.6, 375.0], limit: 383.0 },
+    per_eighth: [1],
+  }
+
+  expect printed_for(light)
+    .contains("bolt 2 is at 387.6 Hz, which is beyond the limit of 383.0 Hz.")
+  expect explain(:out_of_reach(none), light, 200.0).ends_with("within the limit of 383.0 Hz.")
+}
+
+test "the taps that a pitch is said to need are the lowest tap_limit that allows it" {
+  var rng = random.new(each(0..40))
+  drum = with_taps(random_snare(edit rng, "Short", rng.between(200, 500), room: 0.01), edit rng)
+  pitch = "{rng.between(550, 600)}"
+  (_, some(rest)) = printed_at(drum, pitch).cut_text("needs taps of ")
+    else panic("the pitch needs more than the limit")
+  shortfall = each(0.0, 0.1)
+  tap_limit = Hertz(decimal(rest.cut(' ').0) - shortfall)
+  limit = drum.membrane().tap_tension(tap_limit) else panic("the limit is in range")
+  expect printed_at(Drum { ..drum, limit }, pitch).contains("this pitch needs") == (shortfall > 0.0)
 }
