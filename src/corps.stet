@@ -1,7 +1,7 @@
 // The drums that are to be tuned, and the pitches that were asked for.
 import unicode
 import ./head { Head, Spread, Tension, Tensions }
-import ./membrane { GramsPerSquareMeter, Inches, Membrane }
+import ./membrane { Correction, GramsPerSquareMeter, Inches, Membrane }
 import ./pitch { Hertz, Pitch, standard_a4 }
 
 // Without a `snare_pitch`, the snares meet near where they are.
@@ -24,6 +24,7 @@ pub data Drum {
   taps: Taps? = none,
   per_eighth: Spread,
   is_from_trial: Bool = false,  // whether `per_eighth` was worked out from a trial turn
+  correction: Correction? = none,
   pitch: Pitch?,
 }
   where (kind is :snare) == (pitch is none),
@@ -39,5 +40,5 @@ pub fn Drum.head(self) -> Head {
 }
 
 pub fn Drum.membrane(self) -> Membrane {
-  Membrane { diameter: @diameter_inches, density: @grams_per_square_meter }
+  Membrane { diameter: @diameter_inches, density: @grams_per_square_meter, correction: @correction }
 }

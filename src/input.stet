@@ -4,7 +4,7 @@ import scan
 import unicode
 import ./corps { Corps, Drum, Kind, Name, Taps }
 import ./head { Change, Head, Spread, Tension, Tensions }
-import ./membrane { GramsPerSquareMeter, Inches, Membrane }
+import ./membrane { Correction, GramsPerSquareMeter, Inches, Membrane }
 import ./pitch { Hertz, Pitch, standard_a4 }
 import ./trial { Trial }
 
@@ -24,6 +24,7 @@ data Entry {
   taps: TapList?,
   per_eighth: Spread?,
   trial: TrialEntry?,
+  heard_hz: Hertz?,
   pitch: Pitch??,  // the only field that may be null
 }
   where kind is :snare or pitch is some(some(_)), "a tenor needs a pitch",
@@ -93,6 +94,7 @@ fn Entry.drum(self) -> Drum {
     taps,
     per_eighth: head.per_eighth,
     is_from_trial: @trial is not none,
+    correction: @correction(head.tensions),
     pitch: @pitch else none,
   }
 }
@@ -134,6 +136,26 @@ fn Entry.tension_of(self, reading: F64, field: Str) -> Tension {
     else fail Mistake { field, problem: "must stand for a tension of 1 to 1000000 N/m" }
 }
 
+fn Entry.correction(self, tensions: Tensions) -> Correction? {
+  heard = try @heard_hz
+  now = @membrane().sound(tensions) else fail Mistake {
+    field: "heard_hz",
+    problem: "can't be used, since part of the head is slack and it has no clear tones now",
+  }
+
+  model = now.pitch()
+  if not (0.5 * model <= heard <= 1.25 * model) {
+    fail Mistake {
+      field: "heard_hz",
+      problem: "must be 0.5 to 1.25 times the model's pitch now, which is {model.to_fixed(2)} Hz. "
+        + "You may have read an overtone",
+    }
+  }
+
+  Correction { heard, model }
+}
+
+// The head as the model has it, before any correction.
 fn Entry.membrane(self) -> Membrane {
   Membrane { diameter: @diameter_inches, density: @grams_per_square_meter }
 }

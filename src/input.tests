@@ -115,3 +115,39 @@ test "a tap is accepted at both ends of the range of tensions" {
   expect read_drum(tapped.replace("380", "5.9")).limit == 1
   expect read_drum(tapped.replace("380", "5844.628")).limit == 1_000_000
 }
+
+fn with_heard(drum: Str, hertz: F64) -> Text {
+  drum.replace(`"pitch"`, "\"heard_hz\": {hertz}, \"pitch\"")
+}
+
+fn sound_now(drum: Drum) -> membrane.Sound {
+  drum.membrane().sound(drum.tensions) else panic("the head is taut")
+}
+
+test "the pitch now is exactly what was heard, and the other modes are as they were" {
+  (drum, heard) = (each(tenor, tapped), 200.005 + 1.25 * F64(each(0..40)))
+  (plain, corrected) = (sound_now(read_drum(drum)), sound_now(read_drum(with_heard(drum, heard))))
+  expect corrected.pitch() == heard and corrected.tones[0].beat() == 0.0
+  expect corrected.tones[1..] == plain.tones[1..]
+}
+
+test "heard_hz may be from 0.5 to 1.25 times the model's pitch now" {
+  model = sound_now(read_drum(tenor)).pitch()
+  (end, beyond) = each((0.5 * model, -0.0001), (1.25 * model, 0.0001))
+  expect sound_now(read_drum(with_heard(tenor, end))).pitch() == end
+  expect_rejected(
+    with_heard(tenor, end + beyond),
+    ".heard_hz",
+    "must be 0.5 to 1.25 times the model's pitch now, which is {model.to_fixed(2)} Hz. "
+      + "You may have read an overtone",
+  )
+}
+
+test "heard_hz has to be a number of Hz, for a head that has tones" {
+  expect_rejected(with_heard(tenor, each(0.99, 20_000.1)), ".heard_hz", "must be 1.0 to 20000.0")
+  expect_rejected(
+    with_heard(tenor.replace("4260, 4180", "50, 50"), 160.0),
+    ".heard_hz",
+    "can't be used, since part of the head is slack and it has no clear tones now",
+  )
+}

@@ -98,7 +98,12 @@ spec fn Results.is_lowered_for_tuned_snare(self) -> Bool {
 // This reads the drum's fields itself, so that it checks `Drum.head` and `Drum.membrane` too.
 spec fn Verdict.is_true_of_its_drum(self) -> Bool {
   own_head = Head { tensions: @drum.tensions, limit: @drum.limit, per_eighth: @drum.per_eighth }
-  own_membrane = Membrane { diameter: @drum.diameter_inches, density: @drum.grams_per_square_meter }
+  own_membrane = Membrane {
+    diameter: @drum.diameter_inches,
+    density: @drum.grams_per_square_meter,
+    correction: @drum.correction,
+  }
+
   is_beyond_limit = @drum.tensions.any(tension => tension > @drum.limit)
   is_too_high = @target > own_membrane.even_pitch(F64(@drum.limit))
   if is_beyond_limit { return @outcome is :refused(:already_beyond_limit) }

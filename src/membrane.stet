@@ -12,7 +12,11 @@ pub type GramsPerSquareMeter = F64 where 1.0 <= it <= 100_000.0
 
 const meters_per_inch = 0.0254
 
-pub data Membrane { diameter: Inches, density: GramsPerSquareMeter }
+// A correction applies to the pitch, which is mode (0,1), and to no other mode or tap.
+pub data Membrane { diameter: Inches, density: GramsPerSquareMeter, correction: Correction? = none }
+
+// The pitch that the tuner heard, and the model's pitch for the same tensions.
+pub data Correction { heard: Hertz, model: F64 } where 0.5 * model <= heard <= 1.25 * model
 
 // The five lowest modes, which carry most of a drum's sound. One with nodal diameters is a pair of
 // tones, which are equal only if the tension is even.
@@ -42,6 +46,20 @@ pub fn Sound.worst_beat(self) -> F64 {
 
 // Takes the tensions in N/m, in order around the rim. Returns none if part of the head is slack.
 pub fn Membrane.sound(self, tensions: [Int]) -> Sound? {
+  var sound = try @model_sound(tensions)
+  pitch = @corrected(sound.pitch())
+  sound.tones[Int(Mode.fundamental)] = Tone { mode: :fundamental, low: pitch, high: pitch }
+  sound
+}
+
+fn Membrane.corrected(self, pitch: F64) -> F64 {
+  correction = @correction else return pitch
+
+  // Dividing first gives exactly the pitch that was heard, for the tensions that it was heard at.
+  correction.heard * (pitch / correction.model)
+}
+
+fn Membrane.model_sound(self, tensions: [Int]) -> Sound? {
   pull = stress.harmonics(tensions.map(tension => F64(tension)), basis.max_order)
   if not stress.is_taut(pull) { return none }
 
@@ -85,14 +103,19 @@ fn Membrane.frequency(self, eigenvalue: F64) -> F64 {
 pub fn Membrane.even_pitch(self, tension: F64) -> F64 {
   claim if 1.0 <= tension <= 1_000_000.0 { (result - @textbook_pitch(tension)).abs() <= 1.0e-6 }
 
-  @frequency(basis.shapes[0].zero.powi(2) * tension)
+  @corrected(@frequency(basis.shapes[0].zero.powi(2) * tension))
 }
 
-// The first zero of J_0, times the speed of a wave, over the circumference. It shares no constant
-// with the code.
+// The first zero of J_0, times the speed of a wave, over the circumference, and then times the
+// pitch that was heard over the model's. It shares no constant with the code.
 spec fn Membrane.textbook_pitch(self, tension: F64) -> F64 {
   wave_speed = (tension / (@density / 1000.0)).sqrt()
-  2.404825557695773 * wave_speed / (3.141592653589793 * @diameter * 0.0254)
+  ideal = 2.404825557695773 * wave_speed / (3.141592653589793 * @diameter * 0.0254)
+  if @correction is some(correction) {
+    ideal * (correction.heard / correction.model)
+  } else {
+    ideal
+  }
 }
 
 // Returns the tension in N/m that gives this pitch when it's the same all around.
@@ -115,7 +138,7 @@ pub fn Membrane.tap_tension(self, tap: Hertz) -> Tension? {
 
 // Returns two rows of weights, one weight for each bolt. On a nearly even head, the pair's beat is
 // the length of the two weighted sums of the tensions. It's given as the change in mean tension
-// that would move the pitch by as many Hz.
+// that would move the uncorrected pitch by as many Hz.
 pub fn Mode.beat_weights(self, bolt_count: Size) -> List<List<F64>> {
   [cosine, sine] = @shapes() else panic("only a pair can beat")
   scale = basis.shapes[cosine].zero * basis.shapes[0].zero

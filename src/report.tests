@@ -4,7 +4,7 @@ import math { pi }
 import random
 import ./corps { Corps, Name, Taps }
 import ./head { Tension }
-import ./membrane { Membrane, Tone }
+import ./membrane { Correction, Membrane, Tone }
 import ./pitch { Hertz, Pitch }
 
 type Wobble = Int where -500 <= it <= 500
@@ -93,8 +93,15 @@ fn follow_steps(drum: Drum, report: Str) -> List<Int> {
 }
 
 fn sound_of(drum: Drum, tensions: [Int]) -> Sound {
-  Membrane { diameter: drum.diameter_inches, density: drum.grams_per_square_meter }.sound(tensions)
-    else panic("the head is taut")
+  model = Membrane { diameter: drum.diameter_inches, density: drum.grams_per_square_meter }
+  var sound = model.sound(tensions) else panic("the head is taut")
+  sound.tones[0].low *= pitch_factor(drum)
+  sound.tones[0].high *= pitch_factor(drum)
+  sound
+}
+
+fn pitch_factor(drum: Drum) -> F64 {
+  if drum.correction is some(correction) { correction.heard / correction.model } else { 1.0 }
 }
 
 // Checks the whole table of tones, which has two columns for each of these sounds.
@@ -150,7 +157,7 @@ test "the printed steps are safe, add up, and give the printed tones" (
 
 fn textbook_pitch(drum: Drum, tension: F64) -> F64 {
   speed = (1000.0 * tension / drum.grams_per_square_meter).sqrt()
-  2.404825557695773 * speed / (pi * 0.0254 * drum.diameter_inches)
+  pitch_factor(drum) * 2.404825557695773 * speed / (pi * 0.0254 * drum.diameter_inches)
 }
 
 fn mean(values: [Int]) -> F64 { F64(values.sum()) / F64(values.size) }
@@ -380,6 +387,10 @@ test "the pitch that's printed for the limit is the highest hundredth that can b
     drum.grams_per_square_meter *= (highest / highest.round_to(2)).powi(2)
   }
 
+  expect_limit_is_offered(drum)
+}
+
+fn expect_limit_is_offered(drum: Drum) {
   (_, some(rest)) = printed_at(drum, "2000").cut_text("the head would sound ")
     else panic("2000 Hz needs more than the limit")
   offered = rest.cut(' ').0
@@ -459,4 +470,38 @@ test "the taps that a pitch is said to need are the lowest tap_limit that allows
   tap_limit = Hertz(decimal(rest.cut(' ').0) - shortfall)
   limit = drum.membrane().tap_tension(tap_limit) else panic("the limit is in range")
   expect printed_at(Drum { ..drum, limit }, pitch).contains("this pitch needs") == (shortfall > 0.0)
+}
+
+// Returns a drum that's heard at this one's pitch, though the model gives it another.
+fn with_heard_pitch(drum: Drum, edit rng: random.Rng) -> Drum {
+  factor = 0.51 + 0.73 * rng.float()
+  other = Drum { ..drum, grams_per_square_meter: drum.grams_per_square_meter * factor * factor }
+  (heard, model) = (sound_of(drum, drum.tensions).pitch(), sound_of(other, drum.tensions).pitch())
+  Drum { ..other, correction: Correction { heard, model } }
+}
+
+test "every promise about pitch holds for the corrected pitch" (seed: u16) {
+  var rng = random.new(seed), drums = random_drums(edit rng)
+  weak = share_of_median(drums, 0.958)
+  drums.push(random_snare(edit rng, "Weak", weak, room: 0.01))
+  for edit drum in drums {
+    if rng.below(4) > 0 { drum = with_heard_pitch(drum, edit rng) }
+    if rng.below(2) > 0 { drum = with_taps(drum, edit rng) }
+  }
+
+  expect follow_corps(Corps { snare_pitch: none, drums }) == Followed { lowered_for: "Weak" }
+  expect follow_corps(Corps { snare_pitch: :hertz(580.0), drums }) == Followed { refused: ["Weak"] }
+}
+
+test "an even head at its limit can be asked for the pitch that it was heard at" {
+  var rng = random.new(each(0..30)), even = random_snare(edit rng, "Full", 550)
+  even.tensions = List.filled(even.tensions.size, even.limit)
+  heard = Hertz(F64(rng.between(450, 550)))
+  correction = Correction { heard, model: sound_of(even, even.tensions).pitch() }
+  expect printed_at(Drum { ..even, correction }, "{heard}").contains("No turns are needed")
+}
+
+test "the corrected pitch that's printed for the limit can be asked for, and no higher" {
+  var rng = random.new(each(0..30))
+  expect_limit_is_offered(with_heard_pitch(random_snare(edit rng, "Tight", 450), edit rng))
 }
