@@ -446,6 +446,303 @@ test "a trial's per_eighth comes first, and gives the same report when it's ente
   })
 }
 
+test "a drum is tuned by ear, from its taps, a trial turn and its heard pitch" with scenarios {
+  with_tool(() => {
+    file = """
+      \{"a4_hz": 480, "drums": [\{"name": "Low", "kind": "tenor", "diameter_inches": 18,
+       "grams_per_square_meter": 300, "pitch": "D3",
+       "taps": [286.4, 281.2, 290.3, 283.9, 282.6, 287.5, 283.1, 280.4], "tap_limit": 340,
+       "heard_hz": 156.3, "trial": \{"bolt": 3, "eighths": 4,
+       "before": [285.9, 278.3, 282.3, 281.0, 282.1, 287.5, 283.3, 280.4]}}]}
+      """
+    expected = """
+      == Low: D3, 160.18 Hz ==
+
+      From the trial turn, per_eighth is [48, 17, 3, 0, -1].
+
+      Step  Bolt  Turn         Tap after
+         1     1  loosen  1/8      284.4
+         2     5  tighten 2/8      286.6
+         3     3  loosen  2/8      286.5
+         4     7  tighten 2/8      287.3
+         5     2  tighten 2/8      283.1
+         6     4  tighten 2/8      288.1
+         7     8  tighten 2/8      285.3
+         8     5  tighten 1/8      290.0
+         9     3  loosen  1/8      287.3
+        10     2  tighten 2/8      286.9
+        11     4  tighten 2/8      292.2
+        12     8  tighten 2/8      289.4
+        13     2  tighten 2/8      291.3
+        14     8  tighten 1/8      291.6
+
+      Bolt  Total        Tap now  Tap after
+         1  loosen  1/8    286.4      291.8
+         2  tighten 6/8    281.2      291.4
+         3  loosen  3/8    290.3      291.5
+         4  tighten 4/8    283.9      292.3
+         5  tighten 3/8    282.6      291.3
+         6  leave          287.5      291.8
+         7  tighten 2/8    283.1      290.9
+         8  tighten 5/8    280.4      291.6
+
+      Mode   Hz now           Beats/s  Hz after         Beats/s
+      (0,1)  156.30                 -  160.24                 -
+      (1,1)  283.77 & 285.03     1.26  291.49 & 291.68     0.19
+      (2,1)  380.86 & 381.46     0.60  390.76 & 390.86     0.11
+      (0,2)  409.74                 -  420.07                 -
+      (3,1)  473.50 & 473.60     0.10  485.51 & 485.52     0.01
+
+      == Summary ==
+
+      Drum  Target Hz  Hz after  Cents off  Worst beat/s  Steps
+      Low      160.18    160.24       +0.7          0.19     14
+
+      """
+    expect run_command("", input: file) == CommandResult { stdout: expected }
+  })
+}
+
+test "the snares' median is that of their corrected pitches" with scenarios {
+  with_tool(() => {
+    file = """
+      \{"drums": [\{"name": "A", "kind": "snare", "diameter_inches": 14,
+       "grams_per_square_meter": 450, "limit": 40000, "per_eighth": [300, 110, 30],
+       "tensions": [30200, 30400, 30100, 30300, 30250, 30150]},
+       \{"name": "B", "kind": "snare", "diameter_inches": 14, "grams_per_square_meter": 450,
+       "limit": 40000, "per_eighth": [300, 110, 30],
+       "tensions": [32000, 32200, 31900, 32100, 32050, 31950], "heard_hz": 548},
+       \{"name": "C", "kind": "snare", "diameter_inches": 14, "grams_per_square_meter": 450,
+       "tap_limit": 1020, "per_eighth": [300, 110, 30],
+       "taps": [921.4, 924.0, 919.8, 922.6, 923.1, 920.5], "heard_hz": 551.5}]}
+      """
+    expected = """
+      == A: 551.50 Hz ==
+
+      Step  Bolt  Turn
+         1     1  loosen  1/8
+         2     4  loosen  2/8
+         3     2  loosen  2/8
+         4     5  loosen  1/8
+         5     6  loosen  1/8
+
+      Bolt  Total        N/m now  N/m after
+         1  loosen  1/8    30200      29540
+         2  loosen  2/8    30400      29600
+         3  leave          30100      29600
+         4  loosen  2/8    30300      29500
+         5  loosen  1/8    30250      29590
+         6  loosen  1/8    30150      29510
+
+      Mode   Hz now             Beats/s  Hz after           Beats/s
+      (0,1)  557.97                   -  551.69                   -
+      (1,1)  888.45 & 889.62       1.17  878.81 & 879.25       0.44
+      (2,1)  1191.46 & 1191.65     0.19  1178.12 & 1178.19     0.07
+      (0,2)  1280.78                  -  1266.36                  -
+      (3,1)  1480.32 & 1480.32     0.00  1463.66 & 1463.66     0.00
+
+      == B: 551.50 Hz ==
+
+      Step  Bolt  Turn
+         1     1  tighten 1/8
+         2     2  loosen  1/8
+         3     5  tighten 1/8
+         4     3  tighten 2/8
+         5     6  tighten 1/8
+
+      Bolt  Total        N/m now  N/m after
+         1  tighten 1/8    32000      32390
+         2  loosen  1/8    32200      32260
+         3  tighten 2/8    31900      32450
+         4  leave          32100      32430
+         5  tighten 1/8    32050      32550
+         6  tighten 1/8    31950      32440
+
+      Mode   Hz now             Beats/s  Hz after           Beats/s
+      (0,1)  548.00                   -  551.30                   -
+      (1,1)  914.54 & 915.68       1.14  920.50 & 920.74       0.24
+      (2,1)  1226.43 & 1226.61     0.18  1233.88 & 1233.92     0.04
+      (0,2)  1318.35                  -  1326.27                  -
+      (3,1)  1523.75 & 1523.75     0.00  1532.92 & 1532.92     0.00
+
+      == C: 551.50 Hz ==
+
+      Step  Bolt  Turn         Tap after
+         1     2  loosen  1/8      919.7
+         2     5  loosen  1/8      918.8
+         3     3  tighten 1/8      922.1
+         4     6  tighten 1/8      922.8
+
+      Bolt  Total        Tap now  Tap after
+         1  leave          921.4      921.4
+         2  loosen  1/8    924.0      921.7
+         3  tighten 1/8    919.8      922.1
+         4  leave          922.6      922.6
+         5  loosen  1/8    923.1      920.8
+         6  tighten 1/8    920.5      922.8
+
+      Mode   Hz now             Beats/s  Hz after           Beats/s
+      (0,1)  551.50                   -  551.50                   -
+      (1,1)  921.22 & 922.56       1.34  921.67 & 922.12       0.46
+      (2,1)  1235.49 & 1235.71     0.21  1235.57 & 1235.65     0.07
+      (0,2)  1328.12                  -  1328.11                  -
+      (3,1)  1535.03 & 1535.04     0.00  1535.04 & 1535.04     0.00
+
+      == Summary ==
+
+      Drum  Target Hz  Hz after  Cents off  Worst beat/s  Steps
+      A        551.50    551.69       +0.6          0.44      5
+      B        551.50    551.30       -0.6          0.24      5
+      C        551.50    551.50        0.0          0.46      4
+
+      The highest and lowest tuned snares beat 0.39 times a second.
+
+      """
+    expect run_command("", input: file) == CommandResult { stdout: expected }
+  })
+}
+
+test "the snares are lowered to a corrected pitch" with scenarios {
+  with_tool(() => {
+    file = """
+      \{"drums": [\{"name": "Worn", "kind": "snare", "diameter_inches": 14,
+       "grams_per_square_meter": 450, "tap_limit": 900, "per_eighth": [300, 110, 30],
+       "taps": [890.6, 891.2, 890.9, 891.3, 891.0, 890.8], "heard_hz": 532},
+       \{"name": "Good", "kind": "snare", "diameter_inches": 14,
+       "grams_per_square_meter": 450, "limit": 40000, "per_eighth": [300, 110, 30],
+       "tensions": [28900, 29100, 28800, 29000, 28950, 28850]}]}
+      """
+    expected = """
+      == Worn: 537.39 Hz ==
+
+      Step  Bolt  Turn         Tap after
+         1     1  tighten 1/8      895.0
+         2     4  tighten 1/8      895.7
+         3     2  tighten 1/8      897.6
+         4     5  tighten 1/8      897.4
+         5     3  tighten 1/8      899.4
+         6     6  tighten 1/8      899.3
+
+      Bolt  Total        Tap now  Tap after
+         1  tighten 1/8    890.6      899.1
+         2  tighten 1/8    891.2      899.7
+         3  tighten 1/8    890.9      899.4
+         4  tighten 1/8    891.3      899.8
+         5  tighten 1/8    891.0      899.5
+         6  tighten 1/8    890.8      899.3
+
+      Mode   Hz now             Beats/s  Hz after           Beats/s
+      (0,1)  532.00                   -  537.06                   -
+      (1,1)  890.91 & 891.01       0.10  899.38 & 899.48       0.10
+      (2,1)  1194.14 & 1194.16     0.02  1205.49 & 1205.51     0.02
+      (0,2)  1283.54                  -  1295.74                  -
+      (3,1)  1483.53 & 1483.53     0.00  1497.63 & 1497.63     0.00
+
+      == Good: 537.39 Hz ==
+
+      Step  Bolt  Turn
+         1     1  loosen  1/8
+         2     4  loosen  2/8
+         3     2  loosen  2/8
+         4     5  loosen  2/8
+         5     3  loosen  1/8
+         6     6  loosen  1/8
+
+      Bolt  Total        N/m now  N/m after
+         1  loosen  1/8    28900      28180
+         2  loosen  2/8    29100      28190
+         3  loosen  1/8    28800      27970
+         4  loosen  2/8    29000      27980
+         5  loosen  2/8    28950      27960
+         6  loosen  1/8    28850      28100
+
+      Mode   Hz now             Beats/s  Hz after           Beats/s
+      (0,1)  545.84                   -  537.57                   -
+      (1,1)  869.11 & 870.31       1.20  856.38 & 856.68       0.30
+      (2,1)  1165.56 & 1165.76     0.19  1147.97 & 1148.02     0.05
+      (0,2)  1252.94                  -  1233.94                  -
+      (3,1)  1448.14 & 1448.14     0.00  1426.19 & 1426.19     0.00
+
+      == Summary ==
+
+      Drum  Target Hz  Hz after  Cents off  Worst beat/s  Steps
+      Worn     537.39    537.06       -1.1          0.10      6
+      Good     537.39    537.57       +0.6          0.30      6
+
+      The snares' pitch was lowered so that Worn can reach it.
+
+      The highest and lowest tuned snares beat 0.51 times a second.
+
+      """
+    expect run_command("", input: file) == CommandResult { stdout: expected }
+  })
+}
+
+test "refusals give taps and corrected pitches" with scenarios {
+  with_tool(() => {
+    file = """
+      \{"snare_pitch": 540, "drums": [\{"name": "Over", "kind": "tenor", "diameter_inches": 15,
+       "grams_per_square_meter": 300, "pitch": 230, "taps": [378.2, 376.5, 383.0, 377.4],
+       "tap_limit": 380, "trial": \{"bolt": 3, "eighths": 2,
+       "before": [378.2, 374.7, 377.6, 375.6]}},
+       \{"name": "Full", "kind": "tenor", "diameter_inches": 15,
+       "grams_per_square_meter": 300, "pitch": 228, "taps": [378.2, 376.5, 380.0, 377.4],
+       "tap_limit": 380, "per_eighth": [60, 20], "heard_hz": 215},
+       \{"name": "Jammed", "kind": "snare", "diameter_inches": 14,
+       "grams_per_square_meter": 450, "limit": 30000, "per_eighth": [300, 110, 30, 0, -9],
+       "tensions": [30000, 30000, 30000, 30000, 30000, 30000, 30000, 30000, 30000, 30000, 30000, 30000]}]}
+      """
+    expected = """
+      == Over: 230.00 Hz ==
+
+      From the trial turn, per_eighth is [61, 20].
+
+      Refused: bolt 3 is at 383.0 Hz, which is beyond the limit of 380.0 Hz.
+      Slacken the head, and measure it again.
+
+      Mode   Hz now           Beats/s
+      (0,1)  237.71                 -
+      (1,1)  378.01 & 379.49     1.49
+      (2,1)  507.58 & 507.63     0.05
+      (0,2)  545.70                 -
+      (3,1)  630.57 & 630.66     0.09
+
+      == Full: 228.00 Hz ==
+
+      Refused: this pitch needs taps of 401.0 Hz, which is beyond the limit of 380.0 Hz.
+      With every bolt at the limit, the head would sound 216.12 Hz.
+
+      Mode   Hz now           Beats/s
+      (0,1)  215.00                 -
+      (1,1)  377.57 & 378.44     0.88
+      (2,1)  506.62 & 506.64     0.02
+      (0,2)  544.59                 -
+      (3,1)  629.38 & 629.43     0.05
+
+      == Jammed: 540.00 Hz ==
+
+      Refused: no way was found to reach this pitch in whole eighths, with the head taut
+      and every bolt within the limit of 30000 N/m. The nearest was 555.80 Hz.
+
+      Mode   Hz now             Beats/s
+      (0,1)  555.81                   -
+      (1,1)  885.59 & 885.59       0.00
+      (2,1)  1186.96 & 1186.96     0.00
+      (0,2)  1275.82                  -
+      (3,1)  1474.60 & 1474.60     0.00
+
+      == Summary ==
+
+      Drum    Target Hz  Hz after  Cents off  Worst beat/s  Steps
+      Over       230.00   refused
+      Full       228.00   refused
+      Jammed     540.00   refused
+
+      """
+    expect run_command("", input: file) == CommandResult { exit_code: 1, stdout: expected }
+  })
+}
+
 fn expect_rejected(input: Str, message: Str) {
   expect run_command("", input: input)
     == CommandResult { exit_code: 2, stderr: "drumhead: {message}\n" }
@@ -508,6 +805,37 @@ test "a mistake in the file is named, and nothing is printed" with scenarios {
       `20], "tensions": [4050, `,
       `20, 5, 2], "tensions": [`,
       `"drums[0]": per_eighth goes further than the opposite bolt`,
+    )
+  })
+}
+
+test "a trial in which tightening lowered the bolt is rejected" with scenarios {
+  with_tool(() => {
+    file = """
+      \{"drums": [\{"name": "Wrong way", "kind": "tenor", "diameter_inches": 15,
+       "grams_per_square_meter": 300, "pitch": 240, "taps": [378.2, 376.5, 371.0, 377.4],
+       "tap_limit": 450, "trial": \{"bolt": 3, "eighths": 4,
+       "before": [378.2, 380.1, 381.6, 381.0]}}]}
+      """
+    expect_rejected(
+      file,
+      `"drums[0].trial": gives per_eighth [-58, -20], which must begin with a number from 1 to `
+        + "100000, and have none that's larger in size",
+    )
+  })
+}
+
+test "an overtone that's given as the pitch is rejected" with scenarios {
+  with_tool(() => {
+    file = """
+      \{"drums": [\{"name": "Overtone", "kind": "tenor", "diameter_inches": 15,
+       "grams_per_square_meter": 300, "pitch": 240, "taps": [378.2, 376.5, 379.0, 377.4],
+       "tap_limit": 450, "per_eighth": [60, 20], "heard_hz": 378}]}
+      """
+    expect_rejected(
+      file,
+      `"drums[0].heard_hz": must be 0.5 to 1.25 times the model's pitch now, which is 237.08 Hz. `
+        + "You may have read an overtone",
     )
   })
 }
