@@ -103,19 +103,27 @@ fn Membrane.frequency(self, eigenvalue: F64) -> F64 {
 pub fn Membrane.even_pitch(self, tension: F64) -> F64 {
   claim if 1.0 <= tension <= 1_000_000.0 { (result - @textbook_pitch(tension)).abs() <= 1.0e-6 }
 
-  @corrected(@frequency(basis.shapes[0].zero.powi(2) * tension))
+  @corrected(@model_pitch(tension))
 }
 
-// The first zero of J_0, times the speed of a wave, over the circumference, and then times the
-// pitch that was heard over the model's. It shares no constant with the code.
-spec fn Membrane.textbook_pitch(self, tension: F64) -> F64 {
-  wave_speed = (tension / (@density / 1000.0)).sqrt()
-  ideal = 2.404825557695773 * wave_speed / (3.141592653589793 * @diameter * 0.0254)
-  if @correction is some(correction) {
-    ideal * (correction.heard / correction.model)
-  } else {
-    ideal
+fn Membrane.model_pitch(self, tension: F64) -> F64 {
+  claim if 1.0 <= tension <= 1_000_000.0 {
+    (result - @ideal_pitch(tension)).abs() <= 1.0e-7 and 0.001 <= result <= 1_000_000.0
   }
+
+  @frequency(basis.shapes[0].zero.powi(2) * tension)
+}
+
+// The first zero of J_0, times the speed of a wave, over the circumference. It shares no constant
+// with the code.
+spec fn Membrane.ideal_pitch(self, tension: F64) -> F64 {
+  wave_speed = (tension / (@density / 1000.0)).sqrt()
+  2.404825557695773 * wave_speed / (3.141592653589793 * @diameter * 0.0254)
+}
+
+spec fn Membrane.textbook_pitch(self, tension: F64) -> F64 {
+  correction = @correction else return @ideal_pitch(tension)
+  @ideal_pitch(tension) * (correction.heard / correction.model)
 }
 
 // Returns the tension in N/m that gives this pitch when it's the same all around.
@@ -129,11 +137,30 @@ const tap_zero = basis.shapes[Mode.one_diameter.shapes()[0]].zero
 
 // Returns the Hz that a tuner reads beside a bolt with this tension. That's taken to be mode (1,1)
 // of a head with the same tension all around.
-pub fn Membrane.tap(self, tension: F64) -> F64 { @frequency(tap_zero.powi(2) * tension) }
+pub fn Membrane.tap(self, tension: F64) -> F64 {
+  claim if 1.0 <= tension <= 1_000_000.0 { (result - @textbook_tap(tension)).abs() <= 1.0e-6 }
+
+  @frequency(tap_zero * tap_zero * tension)
+}
+
+// The same as the ideal pitch, but from the first zero of J_1. No correction applies.
+pub spec fn Membrane.textbook_tap(self, tension: F64) -> F64 {
+  wave_speed = (tension / (@density / 1000.0)).sqrt()
+  3.831705970207512 * wave_speed / (3.141592653589793 * @diameter * 0.0254)
+}
 
 // Returns the tension that a tap stands for, rounded down, or none if that's out of range.
 pub fn Membrane.tap_tension(self, tap: Hertz) -> Tension? {
-  Tension.of(try (tap / @tap(1.0)).powi(2).floor().to_int())
+  claim if result is some(tension) { @stands_for(tap, tension) }
+
+  ratio = tap / @tap(1.0)
+  Tension.of(try (ratio * ratio).floor().to_int())
+}
+
+// To a millionth of a Hz, no tension up to this one reads above the tap, and the next one does.
+pub spec fn Membrane.stands_for(self, tap: F64, tension: Tension) -> Bool {
+  @textbook_tap(F64(tension + 1)) > tap - 1.0e-6
+    and every lower in 1..=tension { @textbook_tap(F64(lower)) <= tap + 1.0e-6 }
 }
 
 // Returns two rows of weights, one weight for each bolt. On a nearly even head, the pair's beat is

@@ -75,8 +75,22 @@ pub fn Plan.try_step(edit self, step: Step) -> Bool {
 
 // Returns, for each step, the tension at the bolt that it turned once it's made.
 pub fn Plan.turned_tensions(self) -> List<Int> {
+  claim result.size == @steps.size
+  claim every i, step in @steps {
+    result[i] == tension_after(@head, @steps[..i + 1], step.bolt)
+  }
+
   var tensions = @head.tensions.map(tension => Int(tension)), turned = List<Int>()
-  for step in @steps {
+  for done, step in @steps {
+    invariant turned.size == done and tensions.size == @head.tensions.size
+    invariant every bolt, tension in tensions {
+      tension == tension_after(@head, @steps[..done], bolt)
+    }
+
+    invariant every i in 0..done {
+      turned[i] == tension_after(@head, @steps[..i + 1], @steps[i].bolt)
+    }
+
     @head.apply_turn(edit tensions, step.bolt, step.eighths)
     turned.push(tensions[step.bolt])
   }
