@@ -77,6 +77,20 @@ fn has_distinct_names(drums: [Entry]) -> Bool {
 }
 
 fn Entry.drum(self) -> Drum {
+  // A plan keeps every bolt within the drum's limit, and so within the tuner's `tap_limit`.
+  claim if succeeds and @tap_limit is some(tap) { result.membrane().stands_for(tap, result.limit) }
+  claim if succeeds and @taps is some(taps) {
+    result.tensions.size == taps.size
+      and every bolt, tap in taps { result.membrane().stands_for(tap, result.tensions[bolt]) }
+  }
+
+  // The pitch now is exactly what the tuner heard, and nothing is corrected without being heard.
+  claim if succeeds and @heard_hz is some(heard) {
+    result.membrane().sound(result.tensions) is some(now) and now.pitch() == heard
+  }
+
+  claim if succeeds { (result.correction is none) == (@heard_hz is none) }
+
   (tensions, limit, taps) = @readings()
   head = Head { tensions, limit, per_eighth: @spread(tensions) }
   if head.spread_problem() is some(problem) {

@@ -61,7 +61,7 @@ pub fn tune_corps(corps: Corps) -> Results uses nothing {
   verdicts = corps.drums.map(drum => {
     asked = drum.pitch else corps.snare_pitch
     target = asked?.frequency(corps.a4_hz) else median else panic("a drum with no pitch is a snare")
-    Verdict { drum, target, note: asked?.note_name(), outcome: tune_drum(drum, target) }
+    Verdict(drum, target, asked?.note_name())
   })
 
   unlowered = Results { verdicts, snares_lowered_for: none }
@@ -97,6 +97,7 @@ spec fn Results.is_lowered_for_tuned_snare(self) -> Bool {
 
 // This reads the drum's fields itself, so that it checks `Drum.head` and `Drum.membrane` too.
 spec fn Verdict.is_true_of_its_drum(self) -> Bool {
+  opaque
   own_head = Head { tensions: @drum.tensions, limit: @drum.limit, per_eighth: @drum.per_eighth }
   own_membrane = Membrane {
     diameter: @drum.diameter_inches,
@@ -117,6 +118,12 @@ spec fn Verdict.is_true_of_its_drum(self) -> Bool {
   }
 }
 
+fn Verdict.new(drum: Drum, target: F64, take note: Text?) -> Verdict {
+  claim result.is_true_of_its_drum()
+
+  Verdict { drum, target, note, outcome: tune_drum(drum, target) }
+}
+
 fn tune_drum(drum: Drum, target: F64) -> Outcome {
   tuning.tune(drum.head(), drum.membrane(), target)
 }
@@ -125,13 +132,16 @@ fn tune_drum(drum: Drum, target: F64) -> Outcome {
 // They stay at the median if one that's tuned there would be refused.
 fn lower_snares(at_median: Results, median: F64) -> Results {
   proved require at_median.snares_lowered_for is none and at_median.is_near_median(median)
+  proved require every verdict in at_median.verdicts { verdict.is_true_of_its_drum() }
   claim result.is_near_median(median) and result.is_lowered_for_tuned_snare()
   claim result.snares_share_target()
+  claim every verdict in result.verdicts { verdict.is_true_of_its_drum() }
 
   var results = at_median
   for _ in 0..max_lowerings {
     invariant results.is_near_median(median) and results.is_lowered_for_tuned_snare()
     invariant results.snares_share_target()
+    invariant every verdict in results.verdicts { verdict.is_true_of_its_drum() }
     invariant results.verdicts.size == at_median.verdicts.size
     invariant every i, verdict in results.verdicts {
       identical(verdict.drum, at_median.verdicts[i].drum)
@@ -155,8 +165,10 @@ fn lower_snares(at_median: Results, median: F64) -> Results {
 }
 
 fn Verdict.lowered_to(self, pitch: F64) -> Verdict {
+  claim if @is_true_of_its_drum() { result.is_true_of_its_drum() }
+
   if @drum.kind is :tenor { return self }
-  Verdict { ..self, target: pitch, outcome: tune_drum(@drum, pitch) }
+  Verdict(@drum, pitch, @note)
 }
 
 // A median isn't dragged down by one fresh, loose head, as a mean would be. Returns none if there

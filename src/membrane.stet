@@ -46,13 +46,29 @@ pub fn Sound.worst_beat(self) -> F64 {
 
 // Takes the tensions in N/m, in order around the rim. Returns none if part of the head is slack.
 pub fn Membrane.sound(self, tensions: [Int]) -> Sound? {
-  var sound = try @model_sound(tensions)
+  var sound = try @uncorrected().model_sound(tensions)
   pitch = @corrected(sound.pitch())
   sound.tones[Int(Mode.fundamental)] = Tone { mode: :fundamental, low: pitch, high: pitch }
   sound
 }
 
+// A correction changes the pitch, and leaves the other modes and their beats as the model has them.
+pub proof fn only_pitch_is_corrected(membrane: Membrane, tensions: [Int]) {
+  claim match membrane.uncorrected().model_sound(tensions) {
+    some(model) => membrane.sound(tensions) is some(sound)
+      and identical(sound.pitch(), membrane.corrected(model.pitch()))
+      and identical(sound.tones[1..], model.tones[1..])
+    none => membrane.sound(tensions) is none
+  }
+}
+
+fn Membrane.uncorrected(self) -> Membrane { Membrane { ..self, correction: none } }
+
 fn Membrane.corrected(self, pitch: F64) -> F64 {
+  claim if @correction is some(correction) and pitch == correction.model {
+    result == correction.heard
+  }
+
   correction = @correction else return pitch
 
   // Dividing first gives exactly the pitch that was heard, for the tensions that it was heard at.
@@ -159,6 +175,7 @@ pub fn Membrane.tap_tension(self, tap: Hertz) -> Tension? {
 
 // To a millionth of a Hz, no tension up to this one reads above the tap, and the next one does.
 pub spec fn Membrane.stands_for(self, tap: F64, tension: Tension) -> Bool {
+  opaque
   @textbook_tap(F64(tension + 1)) > tap - 1.0e-6
     and every lower in 1..=tension { @textbook_tap(F64(lower)) <= tap + 1.0e-6 }
 }
