@@ -69,10 +69,30 @@ fn Membrane.corrected(self, pitch: F64) -> F64 {
     result == correction.heard
   }
 
+  claim if 0.0001 <= pitch <= 1.0e7 { (result - pitch * @pitch_factor()).abs() <= 1.0e-7 }
+
   correction = @correction else return pitch
 
   // Dividing first gives exactly the pitch that was heard, for the tensions that it was heard at.
   correction.heard * (pitch / correction.model)
+}
+
+// Returns the model's pitch for a head that's heard at this one.
+fn Membrane.before_correction(self, pitch: F64) -> F64 {
+  claim if 0.001 <= pitch <= 1_000_000.0 {
+    (result * @pitch_factor() - pitch).abs() <= 1.0e-7 and 0.0001 <= result <= 1.0e7
+  }
+
+  correction = @correction else return pitch
+  correction.model * (pitch / correction.heard)
+}
+
+spec fn Membrane.pitch_factor(self) -> F64 {
+  opaque
+
+  claim 0.49 <= result <= 1.26
+
+  if @correction is some(correction) { correction.heard / correction.model } else { 1.0 }
 }
 
 fn Membrane.model_sound(self, tensions: [Int]) -> Sound? {
@@ -138,15 +158,20 @@ spec fn Membrane.ideal_pitch(self, tension: F64) -> F64 {
 }
 
 spec fn Membrane.textbook_pitch(self, tension: F64) -> F64 {
-  correction = @correction else return @ideal_pitch(tension)
-  @ideal_pitch(tension) * (correction.heard / correction.model)
+  @ideal_pitch(tension) * @pitch_factor()
 }
 
 // Returns the tension in N/m that gives this pitch when it's the same all around.
 pub fn Membrane.even_tension(self, pitch: F64) -> F64 {
   claim if 0.001 <= pitch <= 1_000_000.0 { (@textbook_pitch(result) - pitch).abs() <= 1.0e-6 }
 
-  (pitch / @even_pitch(1.0)).powi(2)
+  @model_tension(@before_correction(pitch))
+}
+
+fn Membrane.model_tension(self, pitch: F64) -> F64 {
+  claim if 0.0001 <= pitch <= 1.0e7 { (@ideal_pitch(result) - pitch).abs() <= 2.0e-7 }
+
+  (pitch / @model_pitch(1.0)).powi(2)
 }
 
 const tap_zero = basis.shapes[Mode.one_diameter.shapes()[0]].zero
