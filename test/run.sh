@@ -27,6 +27,10 @@ sed 's/"A3"/"A4"/' "$example" > too_high.json
 expect_exit 1 "$PROGRAM" < too_high.json
 expect_text out 'High tenor     480.00   refused'
 
+expect_exit 0 "$PROGRAM" "$(dirname "$0")/../by_ear.json"
+expect_text out 'From the trial turn, per_eighth is [48, 17, 3, 0, -1].'
+expect_text out 'Low      160.18    160.24       +0.7          0.19     14'
+
 # Prints a corps of $1 uneven snares with $2 bolts each.
 snares() {
   awk -v drums="$1" -v bolts="$2" 'BEGIN {
@@ -47,6 +51,28 @@ snares 300 12 > massed.json
 expect_exit 0 "$PROGRAM" massed.json
 expect_text out 'tuned snares beat 0.'
 snares 1 96 > many_bolts.json
+expect_exit 0 "$PROGRAM" many_bolts.json
+
+# Prints the same for snares that are tuned by ear. The trial raised bolt 1 by 9 Hz.
+snares_by_ear() {
+  awk -v drums="$1" -v bolts="$2" 'BEGIN {
+    printf "{\"drums\": ["
+    for (d = 0; d < drums; d++) {
+      printf "%s{\"name\": \"Snare %d\", \"kind\": \"snare\", \"tap_limit\": 1020,", d ? "," : "", d
+      printf "\"diameter_inches\": 14, \"grams_per_square_meter\": 450,"
+      rest = ""
+      for (b = 1; b < bolts; b++) rest = rest "," (860 + (b * b * 97 + d * 61) % 50)
+      printf "\"trial\": {\"bolt\": 1, \"eighths\": 2, \"before\": [880%s]},", rest
+      printf "\"taps\": [889%s], \"heard_hz\": %d}", rest, 510 + d % 20
+    }
+    print "]}"
+  }'
+}
+
+snares_by_ear 300 12 > massed.json
+expect_exit 0 "$PROGRAM" massed.json
+expect_text out 'tuned snares beat 0.'
+snares_by_ear 1 96 > many_bolts.json
 expect_exit 0 "$PROGRAM" many_bolts.json
 
 # Half a sequence mustn't pass for a whole one.
