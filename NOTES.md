@@ -18,8 +18,8 @@
    lowering it never costs a snare its tuning.
 8. A drum that's on pitch is never given turns that cut its error by less than 0.10. Its error is its
    worst beat plus its distance from its target in Hz, both unrounded.
-9. The pitch that I'm told a head would sound at its limit is never then refused as needing more than
-   the limit. That figure is rounded down, and "The nearest was" never prints above it.
+9. The pitch that I'm told a head would sound at its limit is never then refused as needing more
+   than the limit. That figure is rounded down, and "The nearest was" never prints above it.
 10. No step takes any bolt above my `tap_limit`, and each `Tap after` is that of the head after
     exactly the steps so far.
 11. With `heard_hz`, the pitch now is what I heard, and every promise about pitch holds for the
@@ -71,8 +71,8 @@
 - A drum has at least 3 bolts. Tensions and limits are 1 to 1,000,000 N/m, diameters 1 to 1,000
   inches, masses 1 to 100,000 g/m², and a number of Hz is 1 to 20,000. A tap or a `tap_limit` has
   to stand for a tension in that range, and so does each reading before a trial.
-- In `per_eighth`, the first number is 1 to 100,000 and no other is larger in size. The list can't go
-  past the opposite bolt, and tightening a bolt has to raise the mean tension.
+- In `per_eighth`, the first number is 1 to 100,000 and no other is larger in size. The list can't
+  go past the opposite bolt, and tightening a bolt has to raise the mean tension.
 - A trial names one of the drum's bolts, turns it by some eighths other than 0, and has one reading
   for each bolt. Its result has to meet the rules for `per_eighth`.
 - `heard_hz` is 0.5 to 1.25 times the model's pitch now, so a head with no tones now can't have one.

@@ -32,6 +32,42 @@ It exits with 0 if every drum can be tuned, 1 if any was refused, 2 for bad inpu
 lost, or 141 if that's because a pipe was closed. A refused drum gets a reason and no turns, and the
 others still get theirs.
 
+## Tuning by ear
+
+A tuner that reads Hz can stand in for N/m. [by_ear.json](by_ear.json) has this drum:
+
+    "name": "Low", "kind": "tenor", "pitch": "D3",
+    "diameter_inches": 18, "grams_per_square_meter": 300, "tap_limit": 340,
+    "trial": {"bolt": 3, "eighths": 4,
+              "before": [285.9, 278.3, 282.3, 281.0, 282.1, 287.5, 283.3, 280.4]},
+    "taps": [286.4, 281.2, 290.3, 283.9, 282.6, 287.5, 283.1, 280.4],
+    "heard_hz": 156.3
+
+Its tuner tapped beside every bolt (`before`), tightened bolt 3 by four eighths, tapped again
+(`taps`), and read the drum's pitch (`heard_hz`). You can use any of the three fields without the
+others. Each step then says what the bolt that you just turned should read:
+
+    == Low: D3, 160.18 Hz ==
+
+    From the trial turn, per_eighth is [48, 17, 3, 0, -1].
+
+    Step  Bolt  Turn         Tap after
+       1     1  loosen  1/8      284.4
+       2     5  tighten 2/8      286.6
+    ...
+    Bolt  Total        Tap now  Tap after
+       1  loosen  1/8    286.4      291.8
+       2  tighten 6/8    281.2      291.4
+    ...
+    Mode   Hz now           Beats/s  Hz after         Beats/s
+    (0,1)  156.30                 -  160.24                 -
+    (1,1)  283.77 & 285.03     1.26  291.49 & 291.68     0.19
+
+Next time, you can enter that `per_eighth` in place of a trial.
+
+A tap stands for the tension that would put mode (1,1) at that many Hz on an even head, rounded down
+to whole N/m. **That rule is an approximation, and hasn't been tried on a real drum.**
+
 ## The file
 
 | Field | Meaning |
@@ -50,21 +86,26 @@ others still get theirs.
 | `limit` | The most tension that any bolt may have, in whole N/m. |
 | `tensions` | The tension at each bolt now, in whole N/m, in order around the rim from bolt 1. |
 | `per_eighth` | The N/m that tightening one bolt by an eighth adds to that bolt, to each of its neighbors, to each of the next two, and so on. A negative number is for a hoop that rocks. |
+| `taps`, `tap_limit` | In place of `tensions` and `limit`: the Hz that you read beside each bolt now, and the most that any may read. |
+| `trial` | In place of `per_eighth`: the `bolt` that you turned, by how many `eighths` (negative loosens), and every bolt's reading `before` that. Those are in the same unit as the drum's `taps` or `tensions`, and may be beyond the limit. |
+| `heard_hz` | Optional. The drum's pitch now, as you hear it. |
 
-Set `snare_pitch` when most of the heads are fresh. Otherwise the median is a loose head's pitch, and
-the others are brought down to it.
+Set `snare_pitch` when most of the heads are fresh. Otherwise the median is a loose head's pitch,
+and the others are brought down to it.
 
 The limit is on the tension at each bolt. If yours is the material's, leave a margin, since the
 stress inside the head can be about 6% higher.
 
-The head is modeled as an ideal membrane, with no air or shell, so a real drum sounds lower. To allow
-for that, multiply the mass by (printed pitch now / pitch that you hear)².
+The head is modeled as an ideal membrane, with no air or shell, so a real drum sounds lower. To
+allow for that, give `heard_hz`. The drum's pitch, at any tensions, is then multiplied by that over
+the model's pitch now. Taps, the other modes and their beats aren't corrected. A `heard_hz` that's
+under 0.5 or over 1.25 times the model's pitch is rejected, since it's probably an overtone.
 
 ## What's proved, and what's tested
 
-The proofs take `per_eighth` as exactly what a turn does. They start once the file has been read, and
-stop before the results are put into words. They cover the runs that finish, and don't rule out a
-crash.
+The proofs take `per_eighth` as exactly what a turn does. They start once the file's numbers have
+been read, and stop before the results are put into words. They cover the runs that finish, and
+don't rule out a crash. With `heard_hz`, every pitch below is the corrected one.
 
 Proved, for every drum, from its own tensions, limit, `per_eighth`, size and mass:
 - Every step is a whole number of eighths, and each bolt's steps add up exactly to its total.
@@ -74,17 +115,28 @@ Proved, for every drum, from its own tensions, limit, `per_eighth`, size and mas
   solver gets them right is only tested.
 - A head is refused as beyond its limit exactly when one of its bolts is. Otherwise, a pitch is
   refused as needing more than the limit exactly when it's above the pitch of that head with every
-  bolt at the limit. That pitch is the textbook's, to a millionth of a Hz. That no uneven head sounds
-  higher is only tested.
+  bolt at the limit. That pitch is the textbook's times any correction, to a millionth of a Hz. That
+  no uneven head sounds higher is only tested.
 - Those two refusals aside, a drum that's on pitch already is never refused. If a flat one is, the
-  nearest pitch that it's given is no flatter than it is now.
+  nearest pitch that it's given is no flatter than it is now. That's before it's printed, when it's
+  held to the rounded-down pitch at the limit, which is only tested.
 - A pitch that you ask for is the drum's target, all snares get the same target, and each drum's
   outcome depends only on that drum and its target. Turning a note into Hz is only tested.
 - If the snares are said to be lowered for one of them, you gave no `snare_pitch`, and that one is
   tuned.
 - Without a `snare_pitch`, the snares' target is their median, unless they're said to be lowered.
   Then it's below the median by at most 100 cents, and every snare that would be tuned at the median
-  is still tuned. Working out the median, and that they're lowered when they can be, are only tested.
+  is still tuned. Working out the median, and that they're lowered when they can be, are only
+  tested.
+- Each of your taps, and your `tap_limit`, becomes the highest whole tension that reads no higher by
+  the rule for taps, to a millionth of a Hz. So a bolt within the limit is within your `tap_limit`.
+- The tension behind each step's `Tap after` is that of the turned bolt after exactly the steps so
+  far. Printing it as a tap is only tested.
+- With `heard_hz`, the pitch now is exactly what you heard, and the other modes are the model's own.
+  Without it, nothing is corrected.
+- From a trial's tensions, each number of `per_eighth` is the mean change for an eighth at its
+  distance, with halves rounded away from zero and no zero at the end. That those are the tensions
+  and the bolt that you gave, and that entering the result gives the same turns, are only tested.
 - No report is printed for a file that was rejected. Once a report is printed in full, the exit code
   is 0 if every drum was tuned, and 1 if not.
 
@@ -109,6 +161,9 @@ Only tested:
   proved to be.
 - Reading the file and printing the report. Tests follow the printed steps with their own
   arithmetic, for single drums and for whole corps with lowered and refused snares. They check the
-  limit, each step's size and direction, the totals, the tones, the warning and the summary.
+  limit, each step's size and direction, the totals, the taps, the tones, the warning and the
+  summary, with and without a corrected pitch.
 - That you can ask for the pitch that's printed for a head's limit, without being told that it needs
   more. The rounding is proved never to go up, but printing it and reading it back are only tested.
+- That the taps which a pitch is said to need are enough as a `tap_limit`. The rounding is proved
+  never to go down.
