@@ -1,9 +1,10 @@
 # Notes
 
 ## Open questions
-- **Is a tap that's a hair above `tap_limit` beyond it?** Both are rounded down to whole N/m before
-  they're compared. So if they stand for the same tension, the bolt counts as at the limit, and the
-  head isn't refused. On a tenor, 1 N/m is about 0.05 Hz.
+- **What should `come_up` do when a bolt's extra eighth isn't safe?** Loosening it could leave a bolt
+  slack or, if the hoop rocks, pull a far bolt beyond the limit. Rules 1, 2 and 10 forbid that, and
+  rules 13 and 14 forbid refusing the drum or giving it other totals. So that bolt gets neither of
+  its two steps, the other bolts still get theirs, and a line after the steps names it.
 
 ## Rules that must always hold
 1. No step takes any bolt of my drum beyond the head's limit, even a bolt that I'm not turning.
@@ -25,6 +26,8 @@
 11. With `heard_hz`, the pitch now is what I heard, and every promise about pitch holds for the
     corrected pitch. Taps, the other modes and their beats aren't corrected.
 12. Entering the printed `per_eighth` in place of its trial gives the same turns.
+13. `come_up` changes no drum's target, totals, tones or refusal.
+14. With `come_up`, a drum's steps begin with exactly those that it gets without it.
 
 ## Other rules
 - A head that's beyond its limit already is refused, and the tuner is told to slacken it and measure
@@ -35,7 +38,10 @@
   steps only grow once a bolt needs six whole turns.
 - Steps cross the head in passes. If that can't be done safely, they're half the size, and each pass
   goes from the tightest bolt to the loosest. No sequence has more than 100 passes.
-- A bolt is only ever turned in the direction of its total.
+- With `come_up`, each bolt whose total is a loosening then gets `loosen  1/8` and straight after it
+  `tighten 1/8`, lowest bolt first, if that's safe. They're ordinary steps, with a `Tap after` if the
+  drum has taps, and they count in the summary.
+- That last eighth is the only time that a bolt is turned against its total.
 - A pitch within the limit is still refused if no safe whole eighths are found that reach it. The
   refusal gives the nearest pitch that the search found. If it found none, or only made a flat head
   flatter, it gives the head's pitch now.
@@ -58,6 +64,8 @@
 - A drum with taps is tuned as one with the tensions that they stand for. `Tap now`, and a refusal's
   bolt and limit, are the tuner's own figures, to the nearest tenth. `Tap after` comes from the
   rounded tension, so it can be below `Tap now` for a bolt that hasn't changed.
+- A tap that stands for the same whole tension as `tap_limit` is at the limit, and not beyond it,
+  even if it's a hair higher.
 - The taps that a pitch needs are those of the whole N/m that it needs, rounded up to a tenth. So a
   `tap_limit` of that figure is enough.
 - A trial's `per_eighth` is the mean change in tension at each distance from the bolt, divided by
@@ -66,6 +74,7 @@
 - The same file always gives the same turns.
 - A file with any mistake is rejected whole, and that includes an unknown field, and a null for any
   field but `pitch` and `snare_pitch`.
+- `come_up` is `true` or `false`, and applies to every drum. It's `false` if left out.
 - A drum has `taps` and `tap_limit`, or else `tensions` and `limit`. It has `trial` or `per_eighth`,
   and not both.
 - A drum has at least 3 bolts. Tensions and limits are 1 to 1,000,000 N/m, diameters 1 to 1,000
