@@ -743,6 +743,21 @@ test "refusals give taps and corrected pitches" with scenarios {
   })
 }
 
+test "a tap that stands for the same tension as the tap_limit isn't beyond it" with scenarios {
+  // On this head, taps from 379.991 to 380.035 Hz stand for 4227 N/m.
+  (tap, is_beyond) = each((380.03, false), (380.04, true))
+  drum = """
+    \{"name": "Tenor", "kind": "tenor", "pitch": 235, "diameter_inches": 15,
+     "grams_per_square_meter": 300, "tap_limit": 380, "taps": [378.2, 376.5, {tap}, 377.4],
+     "per_eighth": [60, 20]}
+    """
+  with_tool(() => {
+    result = run_command("", input: corps_of([drum]))
+    expect result.stdout.contains("Refused: bolt 3 is at") == is_beyond
+    expect result.exit_code == if is_beyond { 1 } else { 0 }
+  })
+}
+
 fn expect_rejected(input: Str, message: Str) {
   expect run_command("", input: input)
     == CommandResult { exit_code: 2, stderr: "drumhead: {message}\n" }
