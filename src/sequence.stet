@@ -89,6 +89,23 @@ fn turn_safely(edit plan: Plan, bolt: Size, wanted: Int) {
   while eighths != 0 and not plan.try_step(Step { bolt, eighths }) { eighths /= 2 }
 }
 
+// Takes each loosened bolt down another eighth and back up, so that its thread has no play. Returns
+// the bolts that it skipped, because going down wasn't safe.
+pub fn come_up(edit plan: Plan) -> List<Size> {
+  var skipped = List<Size>()
+  for bolt in 0..plan.totals.size {
+    if plan.totals[bolt] >= 0 { continue }
+
+    if not plan.try_step(Step { bolt, eighths: -1 }) {
+      skipped.push(bolt)
+    } else if not plan.try_step(Step { bolt, eighths: 1 }) {
+      panic("coming back up restores tensions that were safe")
+    }
+  }
+
+  skipped
+}
+
 // Returns every bolt once, each one across the head from the last or nearly so.
 fn cross_order(count: Size) -> List<Size> {
   require count > 0
