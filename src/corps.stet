@@ -5,7 +5,12 @@ import ./membrane { Correction, GramsPerSquareMeter, Inches, Membrane }
 import ./pitch { Hertz, Pitch, standard_a4 }
 
 // Without a `snare_pitch`, the snares meet near where they are.
-pub data Corps { a4_hz: Hertz = standard_a4, snare_pitch: Pitch?, drums: List<Drum> }
+pub data Corps {
+  a4_hz: Hertz = standard_a4,
+  snare_pitch: Pitch?,
+  come_up: Bool = false,  // whether loosened bolts are to end with a tightening
+  drums: List<Drum>,
+}
 
 pub type Name = Text where is_name(it), "must be one line of text that isn't blank"
 

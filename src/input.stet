@@ -8,7 +8,12 @@ import ./membrane { Correction, GramsPerSquareMeter, Inches, Membrane }
 import ./pitch { Hertz, Pitch, standard_a4 }
 import ./trial { Trial }
 
-data File { a4_hz: Hertz = standard_a4, snare_pitch: Pitch?, drums: List<Entry> }
+data File {
+  a4_hz: Hertz = standard_a4,
+  snare_pitch: Pitch?,
+  come_up: Bool = false,
+  drums: List<Entry>,
+}
   where not drums.is_empty(), "the file must list at least one drum",
     has_distinct_names(drums), "the file must give each drum a different name"
 
@@ -56,7 +61,7 @@ pub fn read_corps(bytes: [u8]) -> Corps {
     drums.push(drum)
   }
 
-  Corps { a4_hz: file.a4_hz, snare_pitch: file.snare_pitch, drums }
+  Corps { a4_hz: file.a4_hz, snare_pitch: file.snare_pitch, come_up: file.come_up, drums }
 }
 
 fn decode(bytes: [u8]) -> File {

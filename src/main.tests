@@ -758,6 +758,87 @@ test "a tap that stands for the same tension as the tap_limit isn't beyond it" w
   })
 }
 
+const high_tenor = """
+  \{"name": "High", "kind": "tenor", "pitch": "A3", "diameter_inches": 15,
+   "grams_per_square_meter": 300, "limit": 6000,
+   "tensions": [4210, 4400, 4190, 4130, 4270, 4160, 4230, 4370], "per_eighth": [60, 20]}
+  """
+
+fn with_come_up(value: Str, drum: Str) -> Text {
+  "\{\"a4_hz\": 480, \"come_up\": {value}, \"drums\": [{drum}]}"
+}
+
+test "with come_up, each loosened bolt ends with an eighth down and an eighth up" with scenarios {
+  with_tool(() => {
+    expected = """
+      == High: A3, 240.00 Hz ==
+
+      Step  Bolt  Turn
+         1     1  tighten 2/8
+         2     5  loosen  1/8
+         3     3  tighten 2/8
+         4     7  tighten 1/8
+         5     2  loosen  2/8
+         6     6  tighten 2/8
+         7     4  tighten 2/8
+         8     8  loosen  2/8
+         9     1  tighten 2/8
+        10     2  loosen  2/8
+        11     8  loosen  1/8
+        12     2  loosen  1/8
+        13     2  tighten 1/8
+        14     5  loosen  1/8
+        15     5  tighten 1/8
+        16     8  loosen  1/8
+        17     8  tighten 1/8
+
+      Bolt  Total        N/m now  N/m after
+         1  tighten 4/8     4210       4310
+         2  loosen  4/8     4400       4280
+         3  tighten 2/8     4190       4270
+         4  tighten 2/8     4130       4270
+         5  loosen  1/8     4270       4290
+         6  tighten 2/8     4160       4280
+         7  tighten 1/8     4230       4270
+         8  loosen  3/8     4370       4290
+
+      Mode   Hz now           Beats/s  Hz after         Beats/s
+      (0,1)  238.98                 -  240.05                 -
+      (1,1)  380.35 & 381.17     0.82  382.21 & 382.75     0.54
+      (2,1)  510.08 & 510.55     0.47  512.60 & 512.65     0.05
+      (0,2)  548.53                 -  551.01                 -
+      (3,1)  633.96 & 634.01     0.05  636.84 & 636.87     0.03
+
+      == Summary ==
+
+      Drum  Target Hz  Hz after  Cents off  Worst beat/s  Steps
+      High     240.00    240.05       +0.3          0.54     17
+
+      """
+    expect run_command("", input: with_come_up("true", high_tenor))
+      == CommandResult { stdout: expected }
+  })
+}
+
+test "come_up is false if it's left out" with scenarios {
+  with_tool(() => {
+    file = with_come_up("false", high_tenor)
+    result = run_command("", input: file)
+    expect result.stdout.contains("  11     8  loosen  1/8\n\nBolt")
+    expect summary_of(result)
+      .contains("High     240.00    240.05       +0.3          0.54     11\n")
+    expect result == run_command("", input: file.replace(`"come_up": false, `, ""))
+  })
+}
+
+test "any come_up but true or false is rejected" with scenarios {
+  value = each(`"yes"`, `"true"`, "1", "0", "[]", "\{}")
+  with_tool(() => {
+    expect_rejected(with_come_up(value, high_tenor), `"come_up": must be true or false`)
+    expect_rejected(with_come_up("null", high_tenor), `"come_up": is null`)
+  })
+}
+
 fn expect_rejected(input: Str, message: Str) {
   expect run_command("", input: input)
     == CommandResult { exit_code: 2, stderr: "drumhead: {message}\n" }

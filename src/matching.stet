@@ -25,6 +25,16 @@ spec fn Meeting.is_lowered_for(self, snare: Drum) -> Bool {
 
 // It may use no clock or other port, so the same corps always gets the same turns.
 pub fn tune_corps(corps: Corps) -> Results uses nothing {
+  direct = tune_directly(Corps { ..corps, come_up: false })
+  if not corps.come_up { return direct }
+
+  verdicts =
+    direct.verdicts.map(verdict => Verdict { ..verdict, outcome: verdict.outcome.with_come_up() })
+  Results { ..direct, verdicts }
+}
+
+// Tunes every drum by steps that go straight to its totals.
+fn tune_directly(corps: Corps) -> Results {
   // Each drum is tuned to its target, whatever happens to the others.
   claim result.verdicts.size == corps.drums.size
   claim every i, verdict in result.verdicts {

@@ -20,7 +20,11 @@ const least_gain = 0.10
 
 const max_attempts = 8
 
-pub data Tuning { plan: Plan, sound: Sound }
+pub data Tuning {
+  plan: Plan,
+  sound: Sound,
+  cant_come_up: List<Size> = [],  // the bolts that were to come up to pitch, and can't safely
+}
 
 pub type Refusal =
   | already_beyond_limit
@@ -88,6 +92,14 @@ pub fn tune(head: Head, membrane: Membrane, target: F64) -> Outcome {
   }
 
   :refused(:out_of_reach(missed))
+}
+
+// Adds the steps that bring a tuned drum's loosened bolts up to pitch.
+pub fn Outcome.with_come_up(self) -> Outcome {
+  :tuned(direct) = self else return self
+  var plan = copy direct.plan
+  cant_come_up = sequence.come_up(edit plan)
+  :tuned(Tuning { plan, sound: direct.sound, cant_come_up })
 }
 
 // The plan starts from this head and goes straight to its totals in small steps, and the sound is
