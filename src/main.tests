@@ -826,7 +826,8 @@ test "the steps that come up have their taps" with scenarios {
       \{"a4_hz": 480, "come_up": true, "drums": [
        \{"name": "Low", "kind": "tenor", "pitch": "D3", "diameter_inches": 18,
         "grams_per_square_meter": 300, "tap_limit": 340,
-        "trial": \{"bolt": 3, "eighths": 4, "before": [285.9, 278.3, 282.3, 281.0, 282.1, 287.5, 283.3, 280.4]},
+        "trial": \{"bolt": 3, "eighths": 4,
+        "before": [285.9, 278.3, 282.3, 281.0, 282.1, 287.5, 283.3, 280.4]},
         "taps": [286.4, 281.2, 290.3, 283.9, 282.6, 287.5, 283.1, 280.4], "heard_hz": 156.3}]}
       """
     expected = """
@@ -1152,6 +1153,34 @@ test "bolts come up on a hoop that rocks, if there's room" with scenarios {
 
       """
     expect run_command("", input: file) == CommandResult { stdout: expected }
+  })
+}
+
+test "a bolt that can't safely come up is named, and the others still come up" with scenarios {
+  with_tool(() => {
+    // Bolt 1 ends at 4290 N/m, and loosening bolt 4 would add 15 to that.
+    tight = """
+      \{"name": "Tight", "kind": "tenor", "pitch": "A3", "diameter_inches": 15,
+       "grams_per_square_meter": 300, "limit": 4300,
+       "tensions": [4275, 4200, 4260, 4265, 4295, 4200], "per_eighth": [60, 20, 0, -15]}
+      """
+    expected = """
+      Step  Bolt  Turn
+         1     1  loosen  1/8
+         2     4  loosen  1/8
+         3     2  tighten 1/8
+         4     6  tighten 2/8
+         5     3  tighten 1/8
+         6     1  loosen  1/8
+         7     1  tighten 1/8
+
+      Bolt 4 can't come up: another eighth down would leave a bolt slack or beyond the limit.
+
+      Bolt  Total        N/m now  N/m after
+         1  loosen  1/8     4275       4290
+      """
+    result = run_command("", input: with_come_up("true", tight))
+    expect result.exit_code == 0 and result.stdout.contains(expected)
   })
 }
 

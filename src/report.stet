@@ -116,7 +116,17 @@ fn describe_turns(tuning: Tuning, drum: Drum) -> List<Text> {
     paragraphs.push("Warning: after these turns, the head beats {beat} times a second.\n")
   }
 
-  paragraphs + [step_table(tuning.plan, drum), bolt_table(tuning.plan, drum)]
+  paragraphs.push(step_table(tuning.plan, drum))
+  if not tuning.cant_come_up.is_empty() {
+    paragraphs.push(tuning.cant_come_up.map(explain_cant_come_up).join(""))
+  }
+
+  paragraphs + [bolt_table(tuning.plan, drum)]
+}
+
+fn explain_cant_come_up(bolt: Size) -> Text {
+  "Bolt {bolt + 1} can't come up: another eighth down would leave a bolt slack "
+    + "or beyond the limit.\n"
 }
 
 fn step_table(plan: Plan, drum: Drum) -> Text {
