@@ -25,12 +25,39 @@ spec fn Meeting.is_lowered_for(self, snare: Drum) -> Bool {
 
 // It may use no clock or other port, so the same corps always gets the same turns.
 pub fn tune_corps(corps: Corps) -> Results uses nothing {
+  // These are the direct results, with nothing added but the steps that `come_up` asks for.
+  spec without = tune_directly(Corps { ..corps, come_up: false })
+  claim if corps.come_up { result.comes_up_from(without) } else { identical(result, without) }
+
   direct = tune_directly(Corps { ..corps, come_up: false })
   if not corps.come_up { return direct }
 
   verdicts =
     direct.verdicts.map(verdict => Verdict { ..verdict, outcome: verdict.outcome.with_come_up() })
   Results { ..direct, verdicts }
+}
+
+// Asking to come up changes no target, total, tone, refusal or earlier step. Without `returns`,
+// the prover would have to show that the search ends, and it stalls on that.
+pub proof fn come_up_only_adds_steps(corps: Corps) {
+  claim if tune_corps(Corps { ..corps, come_up: false }) returns plain
+      and tune_corps(Corps { ..corps, come_up: true }) returns longer {
+    only_adds_steps(plain, longer)
+  }
+}
+
+spec fn only_adds_steps(plain: Results, longer: Results) -> Bool {
+  longer.verdicts.size == plain.verdicts.size and every i, verdict in longer.verdicts {
+    identical(verdict.target, plain.verdicts[i].target)
+      and match (plain.verdicts[i].outcome, verdict.outcome) {
+        (:refused(before), :refused(after)) => identical(after, before)
+        (:tuned(before), :tuned(after)) => after.plan.totals == before.plan.totals
+          and identical(after.sound, before.sound)
+          and after.plan.steps.size >= before.plan.steps.size
+          and after.plan.steps[..before.plan.steps.size] == before.plan.steps
+        else => false
+      }
+  }
 }
 
 // Tunes every drum by steps that go straight to its totals.
@@ -77,6 +104,15 @@ fn tune_directly(corps: Corps) -> Results {
   unlowered = Results { verdicts, snares_lowered_for: none }
   if corps.snare_pitch is not none { return unlowered }
   lower_snares(unlowered, median else return unlowered)
+}
+
+spec fn Results.comes_up_from(self, direct: Results) -> Bool {
+  @snares_lowered_for == direct.snares_lowered_for
+    and @verdicts.size == direct.verdicts.size
+    and every i, verdict in @verdicts {
+      identical(verdict, Verdict { ..direct.verdicts[i], outcome: verdict.outcome })
+        and verdict.outcome.comes_up_from(direct.verdicts[i].outcome)
+    }
 }
 
 spec fn Results.snares_share_target(self) -> Bool {

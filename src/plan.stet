@@ -73,6 +73,11 @@ pub fn Plan.try_step(edit self, step: Step) -> Bool {
   true
 }
 
+// Whether every bolt would still be taut and within the limit, if this one went down an eighth.
+pub spec fn Plan.has_room_below(self, turned: Int) -> Bool {
+  every bolt, tension in @tensions { 0 < tension - reach(@head, turned, bolt) <= @head.limit }
+}
+
 // Returns, for each step, the tension at the bolt that it turned once it's made.
 pub fn Plan.turned_tensions(self) -> List<Int> {
   claim result.size == @steps.size
