@@ -75,6 +75,16 @@ expect_text out 'tuned snares beat 0.'
 snares_by_ear 1 96 > many_bolts.json
 expect_exit 0 "$PROGRAM" many_bolts.json
 
+# The same drums, with their loosened bolts coming up to pitch.
+for file in massed.json many_bolts.json; do
+  expect_exit 0 "$PROGRAM" "$file"
+  expected=$(($(grep -c '/8' out) + 2 * $(grep -c '^ *[0-9]*  loosen' out)))
+  sed '1s/{/{"come_up": true, /' "$file" > come_up.json
+  expect_exit 0 "$PROGRAM" come_up.json
+  turns=$(grep -c '/8' out)
+  [ "$turns" = "$expected" ] || { echo "$file: expected $expected turns, but got $turns"; exit 1; }
+done
+
 # Half a sequence mustn't pass for a whole one.
 if [ -w /dev/full ]; then
   expect_exit 3 sh -c '"$0" "$1" > /dev/full' "$PROGRAM" "$example"
