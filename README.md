@@ -68,12 +68,32 @@ Next time, you can enter that `per_eighth` in place of a trial.
 A tap stands for the tension that would put mode (1,1) at that many Hz on an even head, rounded down
 to whole N/m. **That rule is an approximation, and hasn't been tried on a real drum.**
 
+## Coming up to pitch
+
+A bolt that was last loosened has play in its thread, and slips once the drum is struck. So drummers
+go a little below, and come back up. To have those turns in the list, put `"come_up": true` beside
+`drums`. Each drum first gets its usual steps. Then each bolt whose total is a loosening goes down
+another eighth and straight back up, lowest bolt first. For the drum above, the list goes on:
+
+      15     1  loosen  1/8      289.9
+      16     1  tighten 1/8      291.8
+      17     3  loosen  1/8      289.5
+      18     3  tighten 1/8      291.5
+
+These count in the summary's `Steps`. No target, total, tone or refusal changes.
+
+A bolt gets neither step if that extra eighth would leave any bolt slack or, on a hoop that rocks,
+pull one beyond the limit. The drum still counts as tuned, and a line after its steps says so:
+
+    Bolt 4 can't come up: another eighth down would leave a bolt slack or beyond the limit.
+
 ## The file
 
 | Field | Meaning |
 |-|-|
 | `a4_hz` | The band's A4, which notes are counted from. It's 440 if left out. |
 | `snare_pitch` | A pitch for all the snares. If left out, they meet at their median pitch, lowered by up to a semitone if one can't reach that. |
+| `come_up` | `true` to have every drum's loosened bolts [come up to pitch](#coming-up-to-pitch). It's `false` if left out. |
 | `drums` | A list of drums, each with the fields below. |
 
 | Field | Meaning |
@@ -109,8 +129,13 @@ don't rule out a crash. With `heard_hz`, every pitch below is the corrected one.
 
 Proved, for every drum, from its own tensions, limit, `per_eighth`, size and mass:
 - Every step is a whole number of eighths, and each bolt's steps add up exactly to its total.
-- A bolt is only turned in the direction of its total. A step is at most a quarter turn, or a
-  sixteenth of the drum's largest total if that's more.
+- A bolt is only turned in the direction of its total, except for the last eighth that `come_up`
+  gives it. A step is at most a quarter turn, or a sixteenth of the drum's largest total if that's
+  more.
+- `come_up` changes no drum's target, totals, tones or refusal, and its steps begin with exactly
+  those that it gets without it. The rest are an eighth down and an eighth up for each bolt whose
+  total is a loosening, lowest first. Such a bolt is skipped exactly when going down would leave a
+  bolt slack or beyond the limit. Printing the line that names it is only tested.
 - The predicted tones are computed from exactly the tensions that the steps end with. That the
   solver gets them right is only tested.
 - A head is refused as beyond its limit exactly when one of its bolts is. Otherwise, a pitch is
@@ -162,7 +187,7 @@ Only tested:
 - Reading the file and printing the report. Tests follow the printed steps with their own
   arithmetic, for single drums and for whole corps with lowered and refused snares. They check the
   limit, each step's size and direction, the totals, the taps, the tones, the warning and the
-  summary, with and without a corrected pitch.
+  summary, with and without a corrected pitch, and that `come_up` adds just its own lines.
 - That you can ask for the pitch that's printed for a head's limit, without being told that it needs
   more. The rounding is proved never to go up, but printing it and reading it back are only tested.
 - That the taps which a pitch is said to need are enough as a `tap_limit`. The rounding is proved
