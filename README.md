@@ -114,7 +114,9 @@ Set `snare_pitch` when most of the heads are fresh. Otherwise the median is a lo
 and the others are brought down to it.
 
 The limit is on the tension at each bolt. If yours is the material's, leave a margin, since the
-stress inside the head can be about 6% higher.
+stress inside the head can be higher. About 6% is enough only for a nearly even head. Partway
+through its steps, a head with one loose bolt can be 15% over the limit, or much more, so even such
+a head out at a low pitch first.
 
 The head is modeled as an ideal membrane, with no air or shell, so a real drum sounds lower. To
 allow for that, give `heard_hz`. The drum's pitch, at any tensions, is then multiplied by that over
@@ -123,9 +125,16 @@ under 0.5 or over 1.25 times the model's pitch is rejected, since it's probably 
 
 ## What's proved, and what's tested
 
-The proofs take `per_eighth` as exactly what a turn does. They start once the file's numbers have
-been read, and stop before the results are put into words. They cover the runs that finish, and
-don't rule out a crash. With `heard_hz`, every pitch below is the corrected one.
+The proofs leave these things out:
+- They take `per_eighth` as exactly what a turn does. A trial's is rounded, so after many turns a
+  real bolt can be a few percent tighter than predicted.
+- The limit and slack are about the tension at each bolt, and not the stress inside the head.
+- They don't say that a drum which could be tuned will be, or that its beats will be slow.
+- They start once each drum has been given the file's numbers, and stop before the results are put
+  into words.
+- They cover the runs that finish, and don't rule out a crash.
+
+With `heard_hz`, every pitch below is the corrected one.
 
 Proved, for every drum, from its own tensions, limit, `per_eighth`, size and mass:
 - Every step is a whole number of eighths, and each bolt's steps add up exactly to its total.
@@ -142,9 +151,9 @@ Proved, for every drum, from its own tensions, limit, `per_eighth`, size and mas
   refused as needing more than the limit exactly when it's above the pitch of that head with every
   bolt at the limit. That pitch is the textbook's times any correction, to a millionth of a Hz. That
   no uneven head sounds higher is only tested.
-- Those two refusals aside, a drum that's on pitch already is never refused. If a flat one is, the
-  nearest pitch that it's given is no flatter than it is now. That's before it's printed, when it's
-  held to the rounded-down pitch at the limit, which is only tested.
+- Those two refusals aside, a drum that's on pitch already is never refused.
+- If a flat drum is refused, the nearest pitch that's found is no flatter than the drum is now. The
+  report never prints it above the pitch at the limit, but that's only tested.
 - A pitch that you ask for is the drum's target, all snares get the same target, and each drum's
   outcome depends only on that drum and its target. Turning a note into Hz is only tested.
 - If the snares are said to be lowered for one of them, you gave no `snare_pitch`, and that one is
@@ -180,14 +189,16 @@ Only tested:
   snare's tones are less exact: by up to about 0.05 Hz if its bolts are 20% from their mean, and by
   several Hz at 50%. They haven't been compared with a real drum.
 - That the search finds the best totals, against trying them all on small drums, and that it finds
-  a safe order, which crosses the head, when there's room. For heads with every bolt near the limit,
-  that it finds a way down wherever a random walk does, and about as clean a one as there is. It can
-  miss, most likely for a pitch right at the limit, so one that's refused as out of reach isn't
-  proved to be.
-- Reading the file and printing the report. Tests follow the printed steps with their own
-  arithmetic, for single drums and for whole corps with lowered and refused snares. They check the
-  limit, each step's size and direction, the totals, the taps, the tones, the warning and the
-  summary, with and without a corrected pitch, and that `come_up` adds just its own lines.
+  a safe order, which crosses the head, when there's room. On sample heads with every bolt near the
+  limit, that it finds a clean way down. **The search can miss**, and then it refuses a pitch that
+  could be reached, or gives turns that leave the head beating. That happens for a pitch right at
+  the limit, and for any pitch if bolts start nearly slack or nearly at the limit, above all on a
+  hoop that rocks. [REVIEWS.md](REVIEWS.md) has examples.
+- Reading the file, giving each drum its numbers, and printing the report. Tests follow the printed
+  steps with their own arithmetic, for single drums and for whole corps with lowered and refused
+  snares. They check the limit, each step's size and direction, the totals, the taps, the tones, the
+  warning and the summary, with and without a corrected pitch, and that `come_up` adds just its own
+  lines.
 - That you can ask for the pitch that's printed for a head's limit, without being told that it needs
   more. The rounding is proved never to go up, but printing it and reading it back are only tested.
 - That the taps which a pitch is said to need are enough as a `tap_limit`. The rounding is proved
