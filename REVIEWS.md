@@ -84,3 +84,84 @@ It's uncommon: 51 of 8,000 random fresh heads, and none of those with example.js
   files that were cut short, doubled, deeply nested or in UTF-16. No mistake got through.
 - With `come_up`, 3,000 snares took 14 s, and one with 300 bolts near its limit took 22 s.
 - The tones weren't checked against another solver.
+
+## 2027-01-09, a second review, of 577b8f0
+
+Three bugs, all seen in the built program. The first two widen those above, which are still open, to
+heads that are even or nearly so. The third is small. The first gap, on `heard_hz`, is the likeliest
+to hurt a tuner.
+
+### 1. The steps stress a nearly even head 12% over its limit
+
+    {"snare_pitch": 635, "drums": [{"name": "S", "kind": "snare", "diameter_inches": 14,
+      "grams_per_square_meter": 450, "limit": 40000, "per_eighth": [500, 436, 333, 227, 135, 64, 17],
+      "tensions": [36200, 35500, 36600, 35600, 35700, 36600, 36000, 35800, 35300, 35900, 36500, 35300]}]}
+
+**Right answer:** the stress inside stays under about 42,400 N/m. Every bolt starts within 2% of the
+mean, and README.md now says that a 6% margin is enough for a nearly even head. The same totals, an
+eighth at a time with each bolt's spread evenly through the list, never pass 40,200 inside or 39,600
+at a bolt.
+
+**What it did:** exit 0, 36 steps and no warning. After step 19 the bolts are at 36603, 37412,
+39404, 39278, 39333, 39206, 37585, 35873, 34432, 34115, 34757 and 34630. By a separate solution of
+the same model, the stress is then **44,790 N/m**. It starts at 36,760 and ends at 39,480.
+
+This is a stiff hoop, where a turn reaches far around the rim. Of 6,000 random snares within 2% of
+even, 67 passed the margin, and none of those with example.json's `[300, 110, 30, 0, -9]`.
+
+### 2. A perfectly even fresh head is refused a pitch that's well within its limit
+
+Take a 14 inch, 450 g/m² snare with 12 bolts at 400, `"limit": 40000`, `"snare_pitch": 615` and a
+`per_eighth` of `[300, 76, -6, -26, -39, -49, -52]`.
+
+**Right answer:** tighten every bolt 227/8, which gives 614.92 Hz with no beat. An eighth at a time
+in the usual crossing order, every bolt stays between 260 and 36860. README.md warns that the search
+can miss when bolts start nearly slack, but here they all just need the same turn.
+
+**What it did:** "no way was found to reach this pitch … The nearest was 609.54 Hz." It says the
+same for 620, 625 and 630 Hz.
+
+### 3. A lopsided snare's tones are further off than README.md says
+
+Take a 14 inch, 450 g/m² snare with bolts 1 to 6 at 36000 and 7 to 12 at 24000.
+
+**Right answer:** mode (3,1) is now 1407.40 & 1418.48 Hz, by a separate solver that gave the same
+figures with a larger basis. README.md allows "up to about 0.05 Hz" when bolts are 20% from their
+mean.
+
+**What it did:** it printed 1407.62 & 1418.72, which is 0.24 Hz off. The pitch is right, and the
+beats are within 0.02, so no tuner would hear it.
+
+### Known gaps that could hurt, for the owner to decide
+
+- **With `heard_hz` on only some snares, they're pulled apart and reported as matching.** README.md
+  says that the field is optional and that a real drum sounds lower, so heard pitches get matched to
+  uncorrected ones. In example.json, give just the lead snare `"heard_hz": 490`. It gets 94 steps,
+  from about 30,700 to 39,100 N/m, with exit 0, no warning, and "The highest and lowest tuned snares
+  beat 0.12 times a second." Snare 2 is the same make of drum, so it would really sound about
+  482 Hz, against the lead's 553.
+- **Lowering can stop at a pitch that leaves the weak snare beating hard.** Take two 14 inch,
+  450 g/m² snares with `[300, 110, 30, 0, -9]`. One has 10 bolts at 31000 and a limit of 40000. The
+  other has a limit of 30528 and
+  `[30528, 30294, 29336, 29980, 30528, 30528, 30528, 29425, 30528, 30528]`. They're lowered to its
+  own 557.84 Hz, so it gets no turns and beats 6.57 times a second, with exit 0. The report does say
+  that it still beats. With `"snare_pitch": 556`, which is 6 cents lower, it ends at 1.20.
+- **The taps that a pitch is said to need usually aren't enough to get it.** NOTES.md and README.md
+  call that figure enough as a `tap_limit`, but it only ends that one refusal. In by_ear.json, ask
+  for `"F3"`, and it "needs taps of 346.7 Hz". With that `tap_limit`, "no way was found", and 346.8
+  works. That second refusal came in 1,403 of 1,956 random cases.
+
+### What was tried
+
+- The tones of 1,200 heads of 3 to 24 bolts, against a solver with its own stress and basis. With
+  bolts within 5% of their mean, they agreed to 0.01 Hz. From 35%, the tones that are called (3,1)
+  can be a higher pair's, and at 80%, two heads that are just slack were given tones.
+- 6,000 drums with room to turn, against a separate search on worst beat plus miss in pitch. It beat
+  the program by more than 0.2 in 16 of them, and never by 0.5.
+- 7,600 corps with weak snares. 3,000 of them, some with taps or `heard_hz`, were also listed
+  backward, which changed no drum's report. 600 were entered again after tuning, and their target
+  fell by at most 1 Hz. The slowest of those took 6 s.
+- 4,000 drums with taps and a trial. The printed `per_eighth` always gave the same report. Asking
+  for "The nearest was" always tuned the drum, and the pitch at the limit never needed more.
+- The ends of the ranges for size, mass, tension and pitch. Links, a folder, a slow pipe, closed and
+  full streams, a byte order mark, CRLF, and the program piped into itself. Nothing panicked.
