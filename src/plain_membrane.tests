@@ -71,6 +71,58 @@ fn point_at(waves: [(F64, F64)], r: F64, angle: F64, area: F64) -> Point {
   Point { x, y, area, xx: mean - real, yy: mean + real, xy: imaginary }
 }
 
+// The stress at a point: its mean over all directions, and the two parts of what's left, taken
+// from the direction of the radius.
+data Stress { mean: F64, along: F64, across: F64 }
+
+// The stress for 1 N/m at the first bolt and none at the others, on each spoke of a grid.
+pub type Gauge { spokes: List<List<Stress>> }
+
+// This takes far more harmonics than the tones need, and its grid has a spoke through every bolt.
+pub fn Gauge.new(bolt_count: Size) -> Gauge {
+  alone = List.filled_by(bolt_count, bolt => if bolt == 0 { 1 } else { 0 })
+  waves = List.filled_by(201, order => rim_wave(alone, order))
+  count = Int(96).round_up(bolt_count)
+  Gauge {
+    spokes: List.filled_by(count, spoke => {
+      angle = tau * F64(spoke) / F64(count)
+      (cos, sin) = ((2.0 * angle).cos(), (2.0 * angle).sin())
+      List.filled_by(17, ring => {
+        p = point_at(waves, (F64(ring) / 16.0).sqrt(), angle, 0.0)
+        half = (p.yy - p.xx) / 2.0
+        Stress {
+          mean: (p.xx + p.yy) / 2.0,
+          along: half * cos - p.xy * sin,
+          across: half * sin + p.xy * cos,
+        }
+      })
+    }),
+  }
+}
+
+// Returns the largest principal stress at any point of the grid, by adding up each bolt's share.
+pub fn Gauge.peak(self, bolts: [Int]) -> F64 {
+  // An even pull is the same stress everywhere.
+  even = F64(bolts.sum()) / F64(bolts.size)
+  var peak = 0.0
+  for spoke in 0..@spokes.size {
+    var sums = List.filled(@spokes[0].size, Stress { mean: even, along: 0.0, across: 0.0 })
+    for bolt, tension in bolts {
+      from_bolt = (spoke - bolt * @spokes.size / bolts.size).floor_mod(@spokes.size)
+      extra = F64(tension) - even
+      for ring, share in @spokes[from_bolt] {
+        sums[ring].mean += extra * share.mean
+        sums[ring].along += extra * share.along
+        sums[ring].across += extra * share.across
+      }
+    }
+
+    for sum in sums { peak = max(peak, sum.mean + sum.along.hypot(sum.across)) }
+  }
+
+  peak
+}
+
 // The polynomial (1 - x^2 - y^2) x^i y^j, which is 0 on the rim.
 fn polynomial(points: [Point], i: Int, j: Int) -> Surface {
   Surface {

@@ -6,6 +6,7 @@ import ./corps { Corps, Name, Taps }
 import ./head { Tension }
 import ./membrane { Correction, Membrane, Tone }
 import ./pitch { Hertz, Pitch }
+import ./plain_membrane { Gauge }
 
 type Wobble = Int where -500 <= it <= 500
 type Near = Int where 0 <= it <= 30
@@ -599,4 +600,50 @@ test "near the limit or near slack, exactly the bolts that safely can come up" {
 
   count = follow_come_up(Corps { snare_pitch: none, drums })
   expect count.done > 0 and count.skipped > 0
+}
+
+// A 14 inch snare of 450 g/m².
+fn usual_snare(tensions: [Int], per_eighth: [Int], limit: Int = 40_000) -> Drum {
+  Drum {
+    name: "Snare",
+    kind: :snare,
+    diameter_inches: 14.0,
+    grams_per_square_meter: 450.0,
+    limit,
+    tensions: tensions.map(tension => Tension(tension)),
+    per_eighth: per_eighth.map(change => head.Change(change)),
+    pitch: none,
+  }
+}
+
+// Returns the highest stress inside the head after any of the printed steps.
+fn worst_stress(gauge: Gauge, drum: Drum, report: Str) -> F64 {
+  var tensions = drum.tensions.map(tension => Int(tension)), worst = 0.0
+  for step in rows_under(report, "Step") {
+    turn_bolt(drum, edit tensions, number(step[1]) - 1, eighths(step[2..]))
+    worst = max(worst, gauge.peak(tensions))
+  }
+
+  worst
+}
+
+// Checks that a snare gets safe steps to this pitch, and a worst beat under 1. Returns its report.
+fn tuned_cleanly(drum: Drum, pitch: Hertz) -> Text {
+  report = describe_corps(matching.tune_corps(Corps { snare_pitch: :hertz(pitch), drums: [drum] }))
+  expect not report.contains("Refused")
+
+  after = sound_of(drum, follow_steps(drum, report))
+  expect interval(after.pitch(), pitch).abs() <= 3.0 and fastest_beat(after) < 0.995
+  report
+}
+
+test "a head with one loose bolt, or a stiff hoop, is tuned within 6% over its limit" {
+  one_loose = usual_snare(List.filled(11, 30_000) + [20_000], [300, 110, 30, 0, -9])
+  stiff = usual_snare(
+    [36200, 35500, 36600, 35600, 35700, 36600, 36000, 35800, 35300, 35900, 36500, 35300],
+    [500, 436, 333, 227, 135, 64, 17],
+  )
+
+  (drum, pitch) = each((one_loose, 630.0), (stiff, 635.0))
+  expect worst_stress(Gauge(12), drum, tuned_cleanly(drum, pitch)) <= 42_400.0
 }
