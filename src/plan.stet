@@ -1,6 +1,7 @@
 // A sequence of turns that's safe at every step. Only this module can make one or add to it, so the
 // search and the ordering can't break these rules, whatever they propose.
 import ./head { Head }
+import ./peak
 
 // Bolts count from 0 here. Negative eighths loosen the bolt.
 pub data Step { bolt: Size, eighths: Int }
@@ -23,6 +24,22 @@ pub type Plan {
       0 < tension_after(@head, @steps[..done], bolt) <= @head.limit
     }
   }
+  // Nor is any point of the head stressed beyond the margin, or beyond what it bore at first.
+  claim every done in 1..=@steps.size { keeps_margin(@head, @steps[..done]) }
+
+spec fn keeps_margin(head: Head, steps: [Step]) -> Bool {
+  every tensions: List<Int> {
+    if tensions.size == head.tensions.size
+        and every bolt, tension in tensions { tension == tension_after(head, steps, bolt) } {
+      is_within_margin(head, tensions)
+    }
+  }
+}
+
+// This has its own number, so that a slip in the code's can't change both.
+spec fn is_within_margin(head: Head, tensions: List<Int>) -> Bool {
+  peak.is_within(tensions, max(1.06 * F64(head.limit), peak.stress_of(head.tensions)))
+}
 
 spec fn eighths_on(steps: [Step], bolt: Int) -> Int {
   steps.sum(step => if step.bolt == bolt { step.eighths } else { 0 })

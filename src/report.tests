@@ -647,3 +647,38 @@ test "a head with one loose bolt, or a stiff hoop, is tuned within 6% over its l
   (drum, pitch) = each((one_loose, 630.0), (stiff, 635.0))
   expect worst_stress(Gauge(12), drum, tuned_cleanly(drum, pitch)) <= 42_400.0
 }
+
+// A snare whose tightest bolt is 2% to 25% below its limit. Its hoop is stiff, or one bolt is
+// loose, or one side is.
+fn lopsided_snare(edit rng: random.Rng, count: Size) -> Drum {
+  (shape, odd, drop) = (rng.below(3), rng.below(count), rng.between(2000, 10_000))
+  (top, own, width) = (rng.between(30_000, 39_200), rng.between(200, 600), 0.2 + 0.1 * rng.float())
+  tensions = List.filled_by(count, bolt => {
+    top - rng.below(1200) - match shape {
+      0 if bolt == odd => drop
+      1 => whole(F64(drop) * (pi * F64(bolt - odd) / F64(count)).sin().powi(2))
+      else => 0
+    }
+  })
+
+  stiff = List.filled_by(count / 2 + 1, apart => {
+    whole(F64(own) * (-(F64(apart) / (width * F64(count))).powi(2)).exp())
+  })
+
+  usual_snare(tensions, if shape == 2 { stiff } else { [own, rng.below(own / 2), rng.below(30)] })
+}
+
+test "no step overstresses a lopsided head, and it's still tuned" {
+  (count, come_up) = (each(6, 8, 12), each(false, true))
+  var rng = random.new(count + if come_up { 100 } else { 0 })
+  gauge = Gauge(count)
+  for _ in 0..20 {
+    drum = lopsided_snare(edit rng, count)
+    snare_pitch = Pitch.hertz(F64(rng.between(610, 635)))
+    report = describe_corps(matching.tune_corps(Corps { snare_pitch, come_up, drums: [drum] }))
+    expect not report.contains("Refused")
+
+    // The two solvers' stresses differ a little.
+    expect worst_stress(gauge, drum, report) <= 1.0005 * max(42_400.0, gauge.peak(drum.tensions))
+  }
+}
