@@ -682,3 +682,18 @@ test "no step overstresses a lopsided head, and it's still tuned" {
     expect worst_stress(gauge, drum, report) <= 1.0005 * max(42_400.0, gauge.peak(drum.tensions))
   }
 }
+
+test "a fresh or cramped head on a hoop that rocks is tuned cleanly" {
+  a = usual_snare([90, 60, 90, 90, 60, 20, 20, 30, 60, 50, 50, 90], [300, 100, 0, -30, -40])
+  b = usual_snare([40, 10, 20, 50, 30, 20, 10, 20, 30, 20, 20, 20], [250, 100, 20, -10, -20])
+  even = usual_snare(List.filled(12, 400), [300, 76, -6, -26, -39, -49, -52])
+  tight = usual_snare(
+    [31983, 31946, 31931, 31904, 31985, 31968, 31963, 31924, 31996, 31910],
+    [315, 94, -32, -32],
+    limit: 32_000,
+  )
+
+  (drum, pitch) = each((a, 560.0), (b, 560.0), (even, 615.0), (tight, 517.0))
+  report = tuned_cleanly(drum, pitch)
+  expect worst_stress(Gauge(drum.tensions.size), drum, report) <= 1.06 * F64(drum.limit)
+}
