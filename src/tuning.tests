@@ -260,3 +260,43 @@ test "a cramped head is brought down about as cleanly as by the best of all the 
   expect tune(cramped, snare, snare.even_pitch(aim)) is :tuned(done)
     and worst_beat(done.plan.tensions) < worst_beat(best.tensions) + 1.0
 }
+
+// A hoop that rocks more and more toward the far bolt.
+fn rocking_spread(edit rng: random.Rng, count: Size) -> List<head.Change> {
+  (own, backlash, half) = (rng.between(250, 300), rng.between(10, 50), count / 2)
+  List.filled_by(half + 1, apart => match apart {
+    0 => own
+    1 => rng.between(own / 4, own * 2 / 5)
+    else => -backlash * (apart - 2) / (half - 2)
+  })
+}
+
+// Returns the least room that each bolt needs, for every bolt to be turned an eighth in some order.
+// That moves them all alike, so each round has more room than the last.
+fn room_for_a_round(edit rng: random.Rng, head: Head) -> List<Int> {
+  var order = List.filled_by(head.bolt_count(), bolt => Size(bolt))
+  rng.shuffle(edit order)
+  var changes = List.filled(order.size, 0), room = List.filled(order.size, 0)
+  for turned in order {
+    head.apply_turn(edit changes, turned, 1)
+    for bolt, change in changes { room[bolt] = max(room[bolt], -change) }
+  }
+
+  room
+}
+
+test "a head with just room to get clear of slack, or of its limit, is tuned cleanly" {
+  var rng = random.new(each(0..40))
+  (is_fresh, is_even, count) = (each(true, false), each(true, false), 2 * rng.between(4, 6))
+  per_eighth = rocking_spread(edit rng, count)
+  var head = Head { tensions: List.filled(count, 1), limit: 40_000, per_eighth }
+  room = room_for_a_round(edit rng, head)
+  most = room.max() else panic("there are bolts")
+  for bolt, needed in room {
+    gap = if is_even { most } else { needed + rng.below(10) }
+    head.tensions[bolt] = if is_fresh { 1 + gap } else { head.limit - gap }
+  }
+
+  expect tune(head, snare, F64(rng.between(520, 630))) is :tuned(done)
+    and done.sound.worst_beat() < 1.0
+}
