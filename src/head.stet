@@ -52,6 +52,15 @@ pub fn Head.apply_turn(self, edit tensions: List<Int>, turned: Size, eighths: In
 // A tension is safe if it's neither slack nor beyond the limit.
 pub fn Head.is_safe(self, tension: Int) -> Bool { 0 < tension <= @limit }
 
+// Returns whether a turn would leave every one of these tensions safe.
+pub fn Head.fits_turn(self, tensions: [Int], turned: Size, eighths: Int) -> Bool {
+  for bolt, tension in tensions {
+    if not @is_safe(tension + eighths * @effect(turned, bolt)) { return false }
+  }
+
+  true
+}
+
 test "a turn reaches both neighbors, across the first bolt too, and the far bolt once" {
   head = Head { tensions: [9, 9, 9, 9, 9, 9], limit: 99, per_eighth: [50, 20, 0, -3] }
   var tensions = List.filled(6, 1000)

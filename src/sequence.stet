@@ -1,4 +1,5 @@
 // Puts each bolt's total into an order of small steps, crossing the head as a drummer would.
+import ./head { Head }
 import ./plan { Plan, Step }
 
 // A step is at most a quarter turn, or the largest total divided among this many passes if that's
@@ -34,59 +35,76 @@ pub fn arrange(take plan: Plan, totals: [Int]) -> Plan? {
     never_backtracks(done.steps, done.totals) and has_small_steps(done.steps, done.totals)
   }
 
-  furthest = totals.map(total => total.abs()).max() else panic("a head has bolts")
-  largest_step = max(quarter_turn, furthest / usual_passes)
-
-  // Near the limit, crossing the head can use up the room that the tightest bolts need to come
-  // down.
-  crossing = cross_order(totals.size)
-  tightest_first = crossing.sorted_by(bolt => -plan.tensions[bolt])
-  in_passes(plan, totals, crossing, largest_step)
-    else in_passes(plan, totals, tightest_first, largest_step / 2)
+  follow(plan, totals, try in_passes(plan.head, totals))
 }
 
-fn in_passes(take plan: Plan, totals: [Int], order: [Size], largest_step: Int) -> Plan? {
-  require totals.size == plan.totals.size and plan.steps.is_empty() and largest_step > 0
+fn largest_step(totals: [Int]) -> Int {
+  furthest = totals.map(total => total.abs()).max() else panic("a head has bolts")
+  max(quarter_turn, furthest / usual_passes)
+}
+
+// Adds the steps that were proposed for these totals. Returns none if one isn't safe.
+fn follow(take plan: Plan, totals: [Int], steps: [Step]) -> Plan? {
+  require totals.size == plan.totals.size and plan.steps.is_empty()
   claim if result is some(done) { done.totals == totals and done.head == (old plan).head }
-  claim if result is some(done) { is_on_course(done, totals, largest_step) }
-
-  for _ in 0..max_passes {
-    invariant is_on_course(plan, totals, largest_step)
-
-    steps_before = plan.steps.size
-    for bolt in order {
-      invariant is_on_course(plan, totals, largest_step)
-
-      remaining = totals[bolt] - plan.totals[bolt]
-      turn_safely(edit plan, bolt, remaining.clamp(-largest_step, largest_step))
-    }
-
-    if plan.totals == totals { return plan }
-    if plan.steps.size == steps_before { break }
+  claim if result is some(done) {
+    never_backtracks(done.steps, done.totals) and has_small_steps(done.steps, done.totals)
   }
 
-  none
+  largest = largest_step(totals)
+  for step in steps {
+    invariant is_on_course(plan, totals, largest)
+
+    most = (totals[step.bolt] - plan.totals[step.bolt]).clamp(-largest, largest)
+    if not (0 < step.eighths <= most or most <= step.eighths < 0) {
+      panic("each step is a small part of what's left of its bolt's total")
+    }
+
+    if not plan.try_step(step) { return none }
+  }
+
+  if plan.totals != totals { panic("the steps add up to the totals") }
+  plan
 }
 
 // No step so far was too large or went the wrong way, and no bolt has passed its total.
-spec fn is_on_course(plan: Plan, totals: [Int], largest_step: Int) -> Bool {
+spec fn is_on_course(plan: Plan, totals: [Int], largest: Int) -> Bool {
   never_backtracks(plan.steps, totals)
-    and plan.steps.all(step => -largest_step <= step.eighths <= largest_step)
+    and plan.steps.all(step => -largest <= step.eighths <= largest)
     and every bolt, so_far in plan.totals { is_part_of(so_far, totals.get(bolt) else 0) }
 }
 
-// Makes the turn, or a part of it if all of it isn't safe yet. The rest waits for a later pass,
-// when other bolts may have made room.
-fn turn_safely(edit plan: Plan, bolt: Size, wanted: Int) {
-  claim plan.head == (old plan).head
-  claim plan == old plan
-    or (plan.steps.last() is some(step)
-      and plan.steps == (old plan).steps + [step]
-      and step.bolt == bolt
-      and is_part_of(step.eighths, wanted))
+// Proposes steps that go round the head in passes, and keep every bolt taut and within the limit.
+pub fn in_passes(head: Head, totals: [Int]) -> List<Step>? {
+  // Near the limit, crossing the head can use up the room that the tightest bolts need to come
+  // down.
+  crossing = cross_order(totals.size)
+  tightest_first = crossing.sorted_by(bolt => -head.tensions[bolt])
+  repeat_pass(head, totals, crossing, largest_step(totals))
+    else repeat_pass(head, totals, tightest_first, largest_step(totals) / 2)
+}
 
-  var eighths = wanted
-  while eighths != 0 and not plan.try_step(Step { bolt, eighths }) { eighths /= 2 }
+fn repeat_pass(head: Head, totals: [Int], order: [Size], largest: Int) -> List<Step>? {
+  var tensions = head.tensions.map(tension => Int(tension))
+  var remaining = copy totals, steps = List<Step>()
+  for _ in 0..max_passes {
+    steps_before = steps.size
+    for bolt in order {
+      // What doesn't fit yet waits for a later pass, when other bolts may have made room.
+      var eighths = remaining[bolt].clamp(-largest, largest)
+      while eighths != 0 and not head.fits_turn(tensions, bolt, eighths) { eighths /= 2 }
+      if eighths == 0 { continue }
+
+      head.apply_turn(edit tensions, bolt, eighths)
+      remaining[bolt] -= eighths
+      steps.push(Step { bolt, eighths })
+    }
+
+    if remaining.all(left => left == 0) { return steps }
+    if steps.size == steps_before { break }
+  }
+
+  none
 }
 
 // Takes each loosened bolt down another eighth and back up, so that its thread has no play. Returns
