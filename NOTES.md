@@ -38,6 +38,8 @@
   steps only grow once a bolt needs six whole turns.
 - Steps cross the head in passes. If that can't be done safely, they're half the size, and each pass
   goes from the tightest bolt to the loosest. No sequence has more than 100 passes.
+- If passes aren't safe, the steps keep every bolt near its share of the way, in no fixed order. They
+  shrink to single eighths near slack or the limit, and there are at most 100 times as many as bolts.
 - With `come_up`, each bolt whose total is a loosening then gets `loosen  1/8` and straight after it
   `tighten 1/8`, lowest bolt first, if that's safe. They're ordinary steps, with a `Tap after` if the
   drum has taps, and they count in the summary.

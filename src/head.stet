@@ -49,6 +49,13 @@ pub fn Head.apply_turn(self, edit tensions: List<Int>, turned: Size, eighths: In
   for bolt in 0..tensions.size { tensions[bolt] += eighths * @effect(turned, bolt) }
 }
 
+// Returns the tensions once each bolt has been turned by its total.
+pub fn Head.tensions_after(self, totals: [Int]) -> List<Int> {
+  var tensions = @tensions.map(tension => Int(tension))
+  for bolt, total in totals { @apply_turn(edit tensions, bolt, total) }
+  tensions
+}
+
 // A tension is safe if it's neither slack nor beyond the limit.
 pub fn Head.is_safe(self, tension: Int) -> Bool { 0 < tension <= @limit }
 

@@ -70,7 +70,12 @@ pub fn start(head: Head) -> Plan? {
   }
 }
 
-// Adds the step if it leaves every bolt safe, and returns whether it did.
+// Returns whether a step may leave the head with these tensions.
+pub fn Plan.allows(self, tensions: [Int]) -> Bool {
+  tensions.all(tension => @head.is_safe(tension))
+}
+
+// Adds the step if it leaves the head safe, and returns whether it did.
 pub fn Plan.try_step(edit self, step: Step) -> Bool {
   require step.bolt < @totals.size and step.eighths != 0
   claim result == every bolt in 0..@tensions.size {
@@ -82,7 +87,7 @@ pub fn Plan.try_step(edit self, step: Step) -> Bool {
 
   var after = @tensions
   @head.apply_turn(edit after, step.bolt, step.eighths)
-  if not after.all(tension => @head.is_safe(tension)) { return false }
+  if not @allows(after) { return false }
 
   @tensions = after
   @totals[step.bolt] += step.eighths

@@ -45,11 +45,12 @@ pub fn best_totals(unturned: Plan, goal: Goal) -> List<Int> {
   is_usable = has_order(unturned, quick.totals)
   if is_usable and quick.miss == 0.0 { return quick.totals }
 
-  // Near it, search again, and only pass through totals that have one.
+  // Near it, search again, and only pass through totals that can be made in passes. Looking for any
+  // other order takes too long to do at every move.
   var orderings = 0
   careful = search.best_allowed(totals => {
     orderings += 1
-    orderings <= max_orderings and has_order(unturned, totals)
+    orderings <= max_orderings and sequence.in_passes(unturned.head, totals) is not none
   })
 
   if is_usable and not careful.is_better_than(quick) { quick.totals } else { careful.totals }
@@ -148,9 +149,7 @@ fn Search.after_move(self, current: Candidate, move: [Step], stride: Int) -> Can
 }
 
 fn Search.judge(self, totals: [Int]) -> Candidate {
-  var tensions = @head.tensions.map(tension => Int(tension))
-  for bolt, total in totals { @head.apply_turn(edit tensions, bolt, total) }
-  @candidate(totals, tensions)
+  @candidate(totals, @head.tensions_after(totals))
 }
 
 fn Search.candidate(self, take totals: List<Int>, take tensions: List<Int>) -> Candidate {

@@ -1,6 +1,7 @@
 // Puts each bolt's total into an order of small steps, crossing the head as a drummer would.
 import ./head { Head }
 import ./plan { Plan, Step }
+import ./route
 
 // A step is at most a quarter turn, or the largest total divided among this many passes if that's
 // more.
@@ -8,7 +9,8 @@ const quarter_turn = 2
 const usual_passes = 16
 
 // With room for its steps, no head takes more than 63 passes. One that would take many more is
-// creeping between slack and the limit, and might take a million.
+// creeping between slack and the limit, and might take a million. An order that isn't in passes
+// may have as many steps as these would.
 const max_passes = 100
 
 // A bolt is only turned in the direction of its total, so one whose total is 0 isn't touched.
@@ -35,7 +37,12 @@ pub fn arrange(take plan: Plan, totals: [Int]) -> Plan? {
     never_backtracks(done.steps, done.totals) and has_small_steps(done.steps, done.totals)
   }
 
-  follow(plan, totals, try in_passes(plan.head, totals))
+  if in_passes(plan.head, totals) is some(steps) and follow(plan, totals, steps) is some(done) {
+    return done
+  }
+
+  steps = try route.straightest(plan, totals, largest_step(totals), max_passes * totals.size)
+  follow(plan, totals, steps)
 }
 
 fn largest_step(totals: [Int]) -> Int {

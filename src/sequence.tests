@@ -109,3 +109,17 @@ test "a bolt is skipped if going down would leave it or its neighbor slack" {
   expect coming_up(Head { ..head, tensions: slack.map(start => start) }, [-1, -1, 0, 0])
     == ([(1, -1), (1, 1)], [0])
 }
+
+test "if passes jam, the steps start as single eighths, and grow as they make room" {
+  head = Head {
+    tensions: List.filled(12, 400),
+    limit: 40_000,
+    per_eighth: [300, 76, -6, -26, -39, -49, -52],
+  }
+
+  totals = List.filled(12, 227)
+  expect in_passes(head, totals) is none
+
+  steps = steps_for(head, totals) else panic("there's a safe order")
+  expect steps[0].1 == 1 and steps.map(step => step.1).max() == 227 / 16 and steps.size < 400
+}
