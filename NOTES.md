@@ -1,10 +1,7 @@
 # Notes
 
 ## Open questions
-- **What should `come_up` do when a bolt's extra eighth isn't safe?** Loosening it could leave a bolt
-  slack or, if the hoop rocks, pull a far bolt beyond the limit. Rules 1, 2 and 10 forbid that, and
-  rules 13 and 14 forbid refusing the drum or giving it other totals. So that bolt gets neither of
-  its two steps, the other bolts still get theirs, and a line after the steps names it.
+None.
 
 ## Rules that must always hold
 1. No step takes any bolt of my drum beyond the head's limit, even a bolt that I'm not turning.
@@ -28,12 +25,18 @@
 12. Entering the printed `per_eighth` in place of its trial gives the same turns.
 13. `come_up` changes no drum's target, totals, tones or refusal.
 14. With `come_up`, a drum's steps begin with exactly those that it gets without it.
+15. After every step, the stress inside my head is at most 6% over its limit, or no more than it was
+    before the first step. That's the largest principal stress anywhere in the head, by the model that
+    gives the tones.
 
 ## Other rules
 - A head that's beyond its limit already is refused, and the tuner is told to slacken it and measure
   again.
 - The tension along the rim varies in a straight line from each bolt to the next, and a turn has the
   same effect on every bolt and at every tension.
+- A step is safe if it keeps rules 1, 2 and 15. One whose stress is within a millionth of what's
+  allowed may count as unsafe. A refusal, or a bolt that can't come up, is worded the same way
+  whichever rule is the cause.
 - A step is at most a quarter turn, or a sixteenth of the drum's largest total if that's more. So
   steps only grow once a bolt needs six whole turns.
 - Steps cross the head in passes. If that can't be done safely, they're half the size, and each pass
@@ -43,6 +46,7 @@
 - With `come_up`, each bolt whose total is a loosening then gets `loosen  1/8` and straight after it
   `tighten 1/8`, lowest bolt first, if that's safe. They're ordinary steps, with a `Tap after` if the
   drum has taps, and they count in the summary.
+- A bolt whose extra eighth isn't safe gets neither step, the others get theirs, and a line names it.
 - That last eighth is the only time that a bolt is turned against its total.
 - A pitch within the limit is still refused if no safe whole eighths are found that reach it. The
   refusal gives the nearest pitch that the search found. If it found none, or only made a flat head

@@ -82,8 +82,9 @@ another eighth and straight back up, lowest bolt first. For the drum above, the 
 
 These count in the summary's `Steps`. No target, total, tone or refusal changes.
 
-A bolt gets neither step if that extra eighth would leave any bolt slack or, on a hoop that rocks,
-pull one beyond the limit. The drum still counts as tuned, and a line after its steps says so:
+A bolt gets neither step if that extra eighth would leave any bolt slack, overstress the head or, on
+a hoop that rocks, pull a bolt beyond the limit. The drum still counts as tuned, and a line after its
+steps says so, in the same words whatever the cause:
 
     Bolt 4 can't come up: another eighth down would leave a bolt slack or beyond the limit.
 
@@ -113,10 +114,10 @@ pull one beyond the limit. The drum still counts as tuned, and a line after its 
 Set `snare_pitch` when most of the heads are fresh. Otherwise the median is a loose head's pitch,
 and the others are brought down to it.
 
-The limit is on the tension at each bolt. If yours is the material's, leave a margin, since the
-stress inside the head can be higher. About 6% is enough only for a nearly even head. Partway
-through its steps, a head with one loose bolt can be 15% over the limit, or much more, so even such
-a head out at a low pitch first.
+The limit is on the tension at each bolt. If yours is the material's, leave a margin of 6%, since
+the stress inside an uneven head is higher. No step takes that stress more than 6% over the limit. If
+the head starts further over than that, no step takes it above where it started. A pitch that can't
+be reached that way is refused, with "no way was found".
 
 The head is modeled as an ideal membrane, with no air or shell, so a real drum sounds lower. To
 allow for that, give `heard_hz`. The drum's pitch, at any tensions, is then multiplied by that over
@@ -128,7 +129,8 @@ under 0.5 or over 1.25 times the model's pitch is rejected, since it's probably 
 The proofs leave these things out:
 - They take `per_eighth` as exactly what a turn does. A trial's is rounded, so after many turns a
   real bolt can be a few percent tighter than predicted.
-- The limit and slack are about the tension at each bolt, and not the stress inside the head.
+- Slack is about the tension at each bolt, and not the inside of the head. Working out the stress
+  inside is only tested.
 - They don't say that a drum which could be tuned will be, or that its beats will be slow.
 - They start once each drum has been given the file's numbers, and stop before the results are put
   into words.
@@ -138,13 +140,11 @@ With `heard_hz`, every pitch below is the corrected one.
 
 Proved, for every drum, from its own tensions, limit, `per_eighth`, size and mass:
 - Every step is a whole number of eighths, and each bolt's steps add up exactly to its total.
-- A bolt is only turned in the direction of its total, except for the last eighth that `come_up`
-  gives it. A step is at most a quarter turn, or a sixteenth of the drum's largest total if that's
-  more.
 - `come_up` changes no drum's target, totals, tones or refusal, and its steps begin with exactly
   those that it gets without it. The rest are an eighth down and an eighth up for each bolt whose
   total is a loosening, lowest first. Such a bolt is skipped exactly when going down would leave a
-  bolt slack or beyond the limit. Printing the line that names it is only tested.
+  bolt slack or beyond the limit, or fail the check on the stress. Printing the line that names it is
+  only tested.
 - The predicted tones are computed from exactly the tensions that the steps end with. That the
   solver gets them right is only tested.
 - A head is refused as beyond its limit exactly when one of its bolts is. Otherwise, a pitch is
@@ -175,8 +175,11 @@ Proved, for every drum, from its own tensions, limit, `per_eighth`, size and mas
   is 0 if every drum was tuned, and 1 if not.
 
 Checked on every run, with a proof that no turns are given without passing:
-- After every step, every bolt's tension is above 0 and within the limit. A step that fails isn't
-  added.
+- After every step, every bolt's tension is above 0 and within the limit, and the stress inside is
+  at most 6% over the limit or no more than it was at first. A step that fails isn't added.
+- A bolt is only turned in the direction of its total, except for the last eighth that `come_up`
+  gives it. A step is at most a quarter turn, or a sixteenth of the drum's largest total if that's
+  more. Only a bug could fail this check, and it would stop the program.
 - The drum's predicted pitch ends within 3 cents of its target, or within what one eighth on one
   bolt does if that's more, and never more than 50 cents off. A drum that fails is refused. What one
   eighth adds to the mean tension is only tested, but the 50 cents doesn't depend on it.
@@ -188,12 +191,19 @@ Only tested:
   where an uneven head goes slack. The solvers agree to 0.001 Hz on five tenor heads. A very uneven
   snare's tones are less exact: by up to about 0.05 Hz if its bolts are 20% from their mean, and by
   several Hz at 50%. They haven't been compared with a real drum.
+- The largest stress in a head, against the second solver. They agree to 0.2% on very uneven heads.
+  By that solver, the printed steps for lopsided heads and stiff hoops keep the margin to 0.05%.
 - That the search finds the best totals, against trying them all on small drums, and that it finds
-  a safe order, which crosses the head, when there's room. On sample heads with every bolt near the
-  limit, that it finds a clean way down. **The search can miss**, and then it refuses a pitch that
-  could be reached, or gives turns that leave the head beating. That happens for a pitch right at
-  the limit, and for any pitch if bolts start nearly slack or nearly at the limit, above all on a
-  hoop that rocks. [REVIEWS.md](REVIEWS.md) has examples.
+  a safe order, which crosses the head, when there's room. On sample heads that are fresh or have
+  every bolt near the limit, on hoops that rock, that it finds a clean way up or down. **The search
+  can miss**, and then it refuses a pitch that could be reached, or gives turns that leave the head
+  beating. That can happen:
+  - for a pitch within about an eighth of the limit, or that leaves the stress right at its margin
+  - if a head is so near slack or its limit that it only gets clear by turning a bolt one way and
+    later back. On a hoop that rocks, bring a fresh head up a little by hand, or let a tight one down,
+    and measure it again
+  - if only a very few orders are safe, since it follows the 16 likeliest at a time, or if it would
+    take more than 100 steps a bolt.
 - Reading the file, giving each drum its numbers, and printing the report. Tests follow the printed
   steps with their own arithmetic, for single drums and for whole corps with lowered and refused
   snares. They check the limit, each step's size and direction, the totals, the taps, the tones, the

@@ -48,6 +48,7 @@ fn climb(tensions: [Int], floor: F64, enough: F64) -> F64 {
   var highest = max(floor, peak_at_bolts(tensions, pull[1]))
 
   // These are the most that the stress can be, and its second derivatives by angle and by radius.
+  // The one by angle is for the rim, and shrinks at least as fast as the radius.
   var ceiling = 0.0, bend_around = 0.0, bend_outward = 0.0
   for order, harmonic in pull {
     most = gain(order) * (harmonic.cosine.powi(2) + harmonic.sine.powi(2)).sqrt()
@@ -62,7 +63,8 @@ fn climb(tensions: [Int], floor: F64, enough: F64) -> F64 {
   while highest <= enough and patches.pop_front() is some(patch) {
     at_corners = patch.corners.max() else panic("a patch has corners")
     highest = max(highest, at_corners)
-    bulge_around = bend_around * (patch.last.angle - patch.first.angle).powi(2) / 8.0
+    span = patch.last.angle - patch.first.angle
+    bulge_around = bend_around * patch.last.radius * span.powi(2) / 8.0
     bulge_outward = bend_outward * (patch.last.radius - patch.first.radius).powi(2) / 8.0
     if at_corners + bulge_around + bulge_outward <= highest * (1.0 + precision) { continue }
 

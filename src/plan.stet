@@ -3,6 +3,9 @@
 import ./head { Head }
 import ./peak
 
+// The stress inside a head may be this many times its limit, which is on the bolts.
+const stress_margin = 1.06
+
 // Bolts count from 0 here. Negative eighths loosen the bolt.
 pub data Step { bolt: Size, eighths: Int }
 
@@ -11,7 +14,9 @@ pub type Plan {
   pub readonly steps: List<Step>,
   pub readonly totals: List<Int>,    // for each bolt, in eighths
   pub readonly tensions: List<Int>,  // after the last step
+  max_stress: F64,
 }
+  claim identical(@max_stress, allowed_stress(@head))
   claim @totals.size == @head.tensions.size and @tensions.size == @head.tensions.size
   claim every step in @steps { step.bolt < @totals.size and step.eighths != 0 }
   // Each bolt's steps add up exactly to its total.
@@ -31,14 +36,14 @@ spec fn keeps_margin(head: Head, steps: [Step]) -> Bool {
   every tensions: List<Int> {
     if tensions.size == head.tensions.size
         and every bolt, tension in tensions { tension == tension_after(head, steps, bolt) } {
-      is_within_margin(head, tensions)
+      peak.is_within(tensions, allowed_stress(head))
     }
   }
 }
 
 // This has its own number, so that a slip in the code's can't change both.
-spec fn is_within_margin(head: Head, tensions: List<Int>) -> Bool {
-  peak.is_within(tensions, max(1.06 * F64(head.limit), peak.stress_of(head.tensions)))
+spec fn allowed_stress(head: Head) -> F64 {
+  max(1.06 * F64(head.limit), peak.stress_of(head.tensions))
 }
 
 spec fn eighths_on(steps: [Step], bolt: Int) -> Int {
@@ -67,21 +72,19 @@ pub fn start(head: Head) -> Plan? {
     steps: [],
     totals: List.filled(head.bolt_count(), 0),
     tensions: head.tensions.map(tension => Int(tension)),
+    max_stress: max(stress_margin * F64(head.limit), peak.stress_of(head.tensions)),
   }
 }
 
 // Returns whether a step may leave the head with these tensions.
 pub fn Plan.allows(self, tensions: [Int]) -> Bool {
-  tensions.all(tension => @head.is_safe(tension))
+  tensions.all(tension => @head.is_safe(tension)) and peak.is_within(tensions, @max_stress)
 }
 
 // Adds the step if it leaves the head safe, and returns whether it did.
 pub fn Plan.try_step(edit self, step: Step) -> Bool {
   require step.bolt < @totals.size and step.eighths != 0
-  claim result == every bolt in 0..@tensions.size {
-    0 < (old @tensions)[bolt] + step.eighths * reach(@head, step.bolt, bolt) <= @head.limit
-  }
-
+  claim result == (old self).has_room_for(step)
   claim @steps == if result { old @steps + [step] } else { old @steps }
   claim @head == old @head
 
@@ -95,10 +98,16 @@ pub fn Plan.try_step(edit self, step: Step) -> Bool {
   true
 }
 
-// Whether every bolt would still be taut and within the limit, if this one went down an eighth.
-pub spec fn Plan.has_room_below(self, turned: Int) -> Bool {
-  every bolt, tension in @tensions { 0 < tension - reach(@head, turned, bolt) <= @head.limit }
+// Whether the step would leave every bolt taut and within the limit, and the stress within bounds.
+pub spec fn Plan.has_room_for(self, step: Step) -> Bool {
+  after = range_list(0, @tensions.size)
+    .map(bolt => @tensions[bolt] + step.eighths * reach(@head, step.bolt, bolt))
+  (every tension in after { 0 < tension <= @head.limit })
+    and known_within(after, @max_stress) == true
 }
+
+// A proof reads this as none if the call doesn't return, so it needn't show that the search ends.
+fn known_within(tensions: [Int], bound: F64) -> Bool? { peak.is_within(tensions, bound) }
 
 // Returns, for each step, the tension at the bolt that it turned once it's made.
 pub fn Plan.turned_tensions(self) -> List<Int> {

@@ -5,6 +5,7 @@ import random
 import ./corps { Corps, Name, Taps }
 import ./head { Tension }
 import ./membrane { Correction, Membrane, Tone }
+import ./peak
 import ./pitch { Hertz, Pitch }
 import ./plain_membrane { Gauge }
 
@@ -521,7 +522,9 @@ fn section_with_come_up(drum: Drum, direct: Str, edit count: CameUp) -> Text {
 
     var below = copy after
     turn_bolt(drum, edit below, bolt, -1)
-    if below.any(tension => tension <= 0 or tension > drum.limit) {
+    is_overstressed =
+      peak.stress_of(below) > max(1.06 * F64(drum.limit), peak.stress_of(drum.tensions))
+    if is_overstressed or below.any(tension => tension <= 0 or tension > drum.limit) {
       skipped.add("\nBolt {bolt + 1} can't come up: another eighth down would leave a bolt slack ")
       skipped.add("or beyond the limit.")
       count.skipped += 1

@@ -32,27 +32,32 @@ data Candidate {
 }
 
 // Safety comes first, then the pitch, and only then the beats.
-fn Candidate.is_better_than(self, other: Candidate) -> Bool {
-  (@breach, @miss, @cost.value) < (other.breach, other.miss, other.cost.value)
-}
+fn Candidate.rank(self) -> (Int, F64, F64) { (@breach, @miss, @cost.value) }
+
+fn Candidate.is_better_than(self, other: Candidate) -> Bool { @rank() < other.rank() }
 
 // Returns the best totals that it finds a safe order for, which may fall short of the goal.
 pub fn best_totals(unturned: Plan, goal: Goal) -> List<Int> {
-  search = Search(unturned.head, goal)
+  head = unturned.head
+  search = Search(head, goal)
 
   // Away from the limit all totals have an order, so it's much quicker not to check.
-  quick = search.best_allowed(_ => true)
+  quick = search.best_allowed(_ => true)[0]
   is_usable = has_order(unturned, quick.totals)
   if is_usable and quick.miss == 0.0 { return quick.totals }
 
-  // Near it, search again, and only pass through totals that can be made in passes. Looking for any
-  // other order takes too long to do at every move.
+  // Near it, search again, and only pass through totals that can be made in passes and end safely.
+  // Checking the stress after each step, or looking for another order, is too slow for every move.
   var orderings = 0
-  careful = search.best_allowed(totals => {
+  promising = search.best_allowed(totals => {
     orderings += 1
-    orderings <= max_orderings and sequence.in_passes(unturned.head, totals) is not none
+    orderings <= max_orderings
+      and sequence.in_passes(head, totals) is not none
+      and unturned.allows(head.tensions_after(totals))
   })
 
+  careful = promising.first_where(found => has_order(unturned, found.totals))
+    else search.judge(unturned.totals)
   if is_usable and not careful.is_better_than(quick) { quick.totals } else { careful.totals }
 }
 
@@ -64,18 +69,22 @@ fn Search.new(head: Head, goal: Goal) -> Search {
   Search { head, goal, cost: Cost(head, goal.aim), moves: list_moves(head.bolt_count()) }
 }
 
-// Returns the best that it finds of the totals that are allowed. Turning nothing always is.
-fn Search.best_allowed(self, allows: fn([Int]) -> Bool) -> Candidate {
+// Returns the allowed totals that its starts lead to, best first. Turning nothing is always
+// allowed.
+fn Search.best_allowed(self, allows: fn([Int]) -> Bool) -> List<Candidate> {
   ideal = @cost.ideal_totals()
   var rng = random.new(seed)
-  var best = @descend(back_off(ideal.map(nearest_whole), allows, edit rng), allows)
+  var found: List<Candidate> = [
+    @descend(back_off(ideal.map(nearest_whole), allows, edit rng), allows),
+  ]
   for _ in 1..starts {
     start = ideal.map(total => nearest_whole(total + rng.normal()))
-    found = @descend(back_off(start, allows, edit rng), allows)
-    if found.is_better_than(best) { best = found }
+    found.push(@descend(back_off(start, allows, edit rng), allows))
   }
 
-  best
+  found.sort_by(candidate => candidate.rank())
+  found.dedup_by(candidate => candidate.totals)
+  found
 }
 
 // Shrinks the totals by ever larger amounts, until they're allowed or nothing is left of them.

@@ -82,6 +82,7 @@ spec fn is_on_course(plan: Plan, totals: [Int], largest: Int) -> Bool {
 }
 
 // Proposes steps that go round the head in passes, and keep every bolt taut and within the limit.
+// They take no account of the stress between the bolts.
 pub fn in_passes(head: Head, totals: [Int]) -> List<Step>? {
   // Near the limit, crossing the head can use up the room that the tightest bolts need to come
   // down.
@@ -154,7 +155,7 @@ pub spec fn has_come_up(direct: Plan, plan: Plan, skipped: [Size]) -> Bool {
 spec fn steps_up(direct: Plan, count: Size) -> [Step] {
   if count == 0 { return [] }
   bolt = count - 1
-  if not (is_loosened(direct, bolt) and direct.has_room_below(bolt)) {
+  if not (is_loosened(direct, bolt) and has_room_below(direct, bolt)) {
     return steps_up(direct, bolt)
   }
 
@@ -163,8 +164,12 @@ spec fn steps_up(direct: Plan, count: Size) -> [Step] {
 
 spec fn is_loosened(plan: Plan, bolt: Int) -> Bool { (plan.totals.get(bolt) else 0) < 0 }
 
-spec fn is_stuck(plan: Plan, bolt: Int) -> Bool {
-  is_loosened(plan, bolt) and not plan.has_room_below(bolt)
+spec fn has_room_below(plan: Plan, bolt: Size) -> Bool {
+  plan.has_room_for(Step { bolt, eighths: -1 })
+}
+
+spec fn is_stuck(plan: Plan, bolt: Size) -> Bool {
+  is_loosened(plan, bolt) and not has_room_below(plan, bolt)
 }
 
 // Returns every bolt once, each one across the head from the last or nearly so.

@@ -20,17 +20,17 @@ test "turns come a quarter at a time, in passes" {
 }
 
 test "a bolt waits until its neighbor has been loosened" {
-  head = Head { tensions: [900, 1000, 800, 800], limit: 1000, per_eighth: [50, 10] }
+  head = Head { tensions: [9900, 10_000, 9800, 9800], limit: 10_000, per_eighth: [50, 10] }
   expect steps_for(head, [2, -1, 0, 0]) == [(1, -1), (0, 2)]
 }
 
 test "a bolt takes part of its turn if that's all there's room for" {
-  head = Head { tensions: [900, 990, 800, 800], limit: 1000, per_eighth: [50, 10] }
+  head = Head { tensions: [9900, 9990, 9800, 9800], limit: 10_000, per_eighth: [50, 10] }
   expect steps_for(head, [2, -1, 0, 0]) == [(0, 1), (1, -1), (0, 1)]
 }
 
 test "a very long way takes larger steps" {
-  head = Head { tensions: [1, 1, 1], limit: 1_000_000, per_eighth: [1] }
+  head = Head { tensions: [1, 1, 1], limit: 1_000_000, per_eighth: [1, 1] }
   expect steps_for(head, [999_999, 0, 0]) == List.filled(16, (0, 62_499)) + [(0, 15)]
 }
 
@@ -59,22 +59,24 @@ test "there's no order for totals that end beyond the limit" {
 }
 
 type Total = Int where -5 <= it <= 5
-type Start = Int where 900 <= it <= 1000
+
+// At this tension, no such totals come near the margin for the stress.
+type Start = Int where 99_900 <= it <= 100_000
 
 test "if no turn rocks the hoop, a safe end always has a safe order" (
   tensions: [Start; 6],
   totals: [Total; 6],
 ) {
-  head = Head { tensions: tensions.map(start => start), limit: 1000, per_eighth: [20, 8, 2] }
+  head = Head { tensions: tensions.map(start => start), limit: 100_000, per_eighth: [20, 8, 2] }
   var end = tensions.map(start => Int(start))
   for bolt, total in totals { head.apply_turn(edit end, bolt, total) }
-  expect (arranged(head, totals) is not none) == end.all(tension => tension <= 1000)
+  expect (arranged(head, totals) is not none) == end.all(tension => tension <= 100_000)
 }
 
 test "an order that would creep on for more than 100 passes isn't given" {
   // Turning two opposite bolts alike changes nothing, but there's only room for an eighth at a
   // time.
-  head = Head { tensions: [5, 5, 5, 5], limit: 10, per_eighth: [4, 0, -4] }
+  head = Head { tensions: [5, 5, 5, 5], limit: 100, per_eighth: [4, 0, -4] }
   expect arranged(head, [100, 0, 100, 0]) is not none
   expect arranged(head, [2000, 0, 2000, 0]) is none
 }
@@ -96,9 +98,16 @@ test "each loosened bolt goes down an eighth and comes back up, lowest bolt firs
 }
 
 test "a bolt is skipped if going down would rock the far one beyond the limit" {
-  head = Head { tensions: [900, 900, 990, 900], limit: 1000, per_eighth: [50, 0, -5] }
+  head = Head { tensions: [9900, 9900, 9990, 9900], limit: 10_000, per_eighth: [50, 0, -5] }
   expect coming_up(head, [-1, -1, 0, 0]) == ([(0, -1), (0, 1), (1, -1), (1, 1)], [])
-  expect coming_up(Head { ..head, limit: 999 }, [-1, -1, 0, 0]) == ([(1, -1), (1, 1)], [0])
+  expect coming_up(Head { ..head, limit: 9999 }, [-1, -1, 0, 0]) == ([(1, -1), (1, 1)], [0])
+}
+
+test "a bolt is skipped if going down would overstress the head" {
+  // Bolt 1 ends 50 below the others, which stresses the far side to 1041. Another 50 makes it 1081.
+  head = Head { tensions: [1000, 1000, 1000, 1000], limit: 1020, per_eighth: [50] }
+  expect coming_up(head, [-1, 0, 0, 0]) == ([(0, -1), (0, 1)], [])
+  expect coming_up(Head { ..head, limit: 1019 }, [-1, 0, 0, 0]) == ([], [0])
 }
 
 test "a bolt is skipped if going down would leave it or its neighbor slack" {

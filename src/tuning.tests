@@ -300,3 +300,21 @@ test "a head with just room to get clear of slack, or of its limit, is tuned cle
   expect tune(head, snare, F64(rng.between(520, 630))) is :tuned(done)
     and done.sound.worst_beat() < 1.0
 }
+
+test "a pitch is refused if the head would have to end overstressed" {
+  // Every turn moves all three bolts alike, and the stress is always 365 above the tight one.
+  stiff = Head { tensions: [3000, 2600, 2600], limit: 4000, per_eighth: [10, 10] }
+  expect tuned(stiff, tenor.even_pitch(3550.0)).plan.tensions[0] <= 3875
+  expect tune(stiff, tenor, tenor.even_pitch(3700.0)) is :refused(:out_of_reach(some(nearest)))
+    and nearest == tenor.sound([3870, 3470, 3470])?.pitch()
+}
+
+test "two loose bolts that face each other are brought up, though the center bears the most" {
+  facing = Head {
+    tensions: [17_000, 39_500, 39_500, 39_500, 17_000, 39_500, 39_500, 39_500],
+    limit: 40_000,
+    per_eighth: [600, 200, 60],
+  }
+
+  expect tune(facing, snare, 630.0) is :tuned(done) and done.sound.worst_beat() < 1.0
+}
