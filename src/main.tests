@@ -1269,6 +1269,23 @@ test "a mistake in the file is named, and nothing is printed" with scenarios {
   })
 }
 
+fn heard(drum: Str, hertz: Int) -> Text {
+  drum.replace(`"kind"`, "\"heard_hz\": {hertz}, \"kind\"")
+}
+
+test "a file is rejected if only its lead snare was heard" with scenarios {
+  with_tool(() => {
+    expect_rejected(
+      corps_of([
+        heard(even_snare("Lead", 30_700), 490),
+        even_snare("Snare 2", 29_700),
+        even_snare("Snare 3", 30_000),
+      ]),
+      `"drums[1].heard_hz": is needed for Snare 2, since another snare has it`,
+    )
+  })
+}
+
 test "a trial in which tightening lowered the bolt is rejected" with scenarios {
   with_tool(() => {
     file = """
