@@ -12,6 +12,14 @@ pub data Corps {
   drums: List<Drum>,
 }
 
+// A real drum sounds lower than the model says, so a heard pitch and an unheard one can't be
+// compared.
+pub spec fn Corps.hears_snares_alike(self) -> Bool {
+  every a in @drums, b in @drums {
+    if a.kind is :snare and b.kind is :snare { (a.correction is none) == (b.correction is none) }
+  }
+}
+
 pub type Name = Text where is_name(it), "must be one line of text that isn't blank"
 
 pub type Kind = snare | tenor

@@ -151,3 +151,27 @@ test "heard_hz has to be a number of Hz, for a head that has tones" {
     "can't be used, since part of the head is slack and it has no clear tones now",
   )
 }
+
+test "a file is rejected exactly when some snares were heard, and it names the first that wasn't" {
+  var drums = List<Text>(), unheard = List<Int>(), is_any_heard = false
+  for i in 0..3 {
+    (is_snare, is_heard) = (each(true, false), each(true, false))
+    var drum =
+      (if is_heard { with_heard(tenor, 230.0) } else { tenor }).replace("Tenor", "Drum {i}")
+    if is_snare {
+      drum = drum.replace(`"tenor"`, `"snare"`).replace("240", "null")
+      if is_heard { is_any_heard = true } else { unheard.push(i) }
+    }
+
+    drums.push(drum)
+  }
+
+  file = "\{\"snare_pitch\": {each("null", "235")}, \"drums\": [{drums.join(", ")}]}"
+  if is_any_heard and unheard.first() is some(i) {
+    expect read_corps(file) fails BadFile {
+      message: "\"drums[{i}].heard_hz\": is needed for Drum {i}, since another snare has it",
+    }
+  } else {
+    expect read_corps(file).drums.size == 3
+  }
+}
