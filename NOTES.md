@@ -28,6 +28,7 @@ None.
 15. After every step, the stress inside my head is at most 6% over its limit, or no more than it was
     before the first step. That's the largest principal stress anywhere in the head, by the model that
     gives the tones.
+16. My snares are never matched by comparing a pitch that I heard with one that I didn't.
 
 ## Other rules
 - A head that's beyond its limit already is refused, and the tuner is told to slacken it and measure
@@ -91,3 +92,5 @@ None.
 - A trial names one of the drum's bolts, turns it by some eighths other than 0, and has one reading
   for each bolt. Its result has to meet the rules for `per_eighth`.
 - `heard_hz` is 0.5 to 1.25 times the model's pitch now, so a head with no tones now can't have one.
+- If any snare has `heard_hz`, every snare needs it, even one that's beyond its limit. The message
+  names the first without it. A mistake within any one drum is reported before that.

@@ -109,7 +109,7 @@ steps says so, in the same words whatever the cause:
 | `per_eighth` | The N/m that tightening one bolt by an eighth adds to that bolt, to each of its neighbors, to each of the next two, and so on. A negative number is for a hoop that rocks. |
 | `taps`, `tap_limit` | In place of `tensions` and `limit`: the Hz that you read beside each bolt now, and the most that any may read. |
 | `trial` | In place of `per_eighth`: the `bolt` that you turned, by how many `eighths` (negative loosens), and every bolt's reading `before` that. Those are in the same unit as the drum's `taps` or `tensions`, and may be beyond the limit. |
-| `heard_hz` | Optional. The drum's pitch now, as you hear it. |
+| `heard_hz` | Optional. The drum's pitch now, as you hear it. If any snare has it, every snare needs it. |
 
 Set `snare_pitch` when most of the heads are fresh. Otherwise the median is a loose head's pitch,
 and the others are brought down to it.
@@ -123,6 +123,11 @@ The head is modeled as an ideal membrane, with no air or shell, so a real drum s
 allow for that, give `heard_hz`. The drum's pitch, at any tensions, is then multiplied by that over
 the model's pitch now. Taps, the other modes and their beats aren't corrected. A `heard_hz` that's
 under 0.5 or over 1.25 times the model's pitch is rejected, since it's probably an overtone.
+
+A heard pitch can't be matched to the model's, so a file is rejected if only some of its snares have
+`heard_hz`, with or without `snare_pitch`. Each tenor may have it or not. If a snare is so slack that
+it has no clear tones, tune it in a file of its own first, with a `snare_pitch`. Then you can hear it
+and enter it with the others.
 
 ## What's proved, and what's tested
 
@@ -168,6 +173,8 @@ Proved, for every drum, from its own tensions, limit, `per_eighth`, size and mas
   far. Printing it as a tap is only tested.
 - With `heard_hz`, the pitch now is exactly what you heard, and the other modes are the model's own.
   Without it, nothing is corrected.
+- Drums are only tuned if every snare has `heard_hz`, or none has. That no other file is rejected for
+  this, and the message, are only tested.
 - From a trial's tensions, each number of `per_eighth` is the mean change for an eighth at its
   distance, with halves rounded away from zero and no zero at the end. That those are the tensions
   and the bolt that you gave, and that entering the result gives the same turns, are only tested.

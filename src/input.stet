@@ -50,6 +50,8 @@ pub data BadFile { message: Text }
 data Mistake { field: Text? = none, problem: Text }
 
 pub fn read_corps(bytes: [u8]) -> Corps {
+  claim if succeeds { result.hears_snares_alike() }
+
   file = decode(bytes)
   var drums = List<Drum>()
   for i, entry in file.drums {
@@ -61,7 +63,18 @@ pub fn read_corps(bytes: [u8]) -> Corps {
     drums.push(drum)
   }
 
+  if first_unheard_snare(drums) is some(i) {
+    problem = "is needed for {drums[i].name}, since another snare has it"
+    fail BadFile { message: "\"drums[{i}].heard_hz\": {problem}" }
+  }
+
   Corps { a4_hz: file.a4_hz, snare_pitch: file.snare_pitch, come_up: file.come_up, drums }
+}
+
+// Returns none unless some snares were heard and others weren't.
+fn first_unheard_snare(drums: [Drum]) -> Int? {
+  if not drums.any(drum => drum.kind is :snare and drum.correction is not none) { return none }
+  drums.find_where(drum => drum.kind is :snare and drum.correction is none)
 }
 
 fn decode(bytes: [u8]) -> File {

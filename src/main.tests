@@ -508,7 +508,7 @@ test "the snares' median is that of their corrected pitches" with scenarios {
     file = """
       \{"drums": [\{"name": "A", "kind": "snare", "diameter_inches": 14,
        "grams_per_square_meter": 450, "limit": 40000, "per_eighth": [300, 110, 30],
-       "tensions": [30200, 30400, 30100, 30300, 30250, 30150]},
+       "tensions": [30200, 30400, 30100, 30300, 30250, 30150], "heard_hz": 557.97},
        \{"name": "B", "kind": "snare", "diameter_inches": 14, "grams_per_square_meter": 450,
        "limit": 40000, "per_eighth": [300, 110, 30],
        "tensions": [32000, 32200, 31900, 32100, 32050, 31950], "heard_hz": 548},
@@ -599,6 +599,10 @@ test "the snares' median is that of their corrected pitches" with scenarios {
 
       """
     expect run_command("", input: file) == CommandResult { stdout: expected }
+    expect_rejected(
+      file.replace(`, "heard_hz": 557.97`, ""),
+      `"drums[0].heard_hz": is needed for A, since another snare has it`,
+    )
   })
 }
 
@@ -610,7 +614,7 @@ test "the snares are lowered to a corrected pitch" with scenarios {
        "taps": [890.6, 891.2, 890.9, 891.3, 891.0, 890.8], "heard_hz": 532},
        \{"name": "Good", "kind": "snare", "diameter_inches": 14,
        "grams_per_square_meter": 450, "limit": 40000, "per_eighth": [300, 110, 30],
-       "tensions": [28900, 29100, 28800, 29000, 28950, 28850]}]}
+       "tensions": [28900, 29100, 28800, 29000, 28950, 28850], "heard_hz": 545.84}]}
       """
     expected = """
       == Worn: 537.39 Hz ==
@@ -672,6 +676,150 @@ test "the snares are lowered to a corrected pitch" with scenarios {
       The snares' pitch was lowered so that Worn can reach it.
 
       The highest and lowest tuned snares beat 0.51 times a second.
+
+      """
+    expect run_command("", input: file) == CommandResult { stdout: expected }
+    expect_rejected(
+      file.replace(`, "heard_hz": 545.84`, ""),
+      `"drums[1].heard_hz": is needed for Good, since another snare has it`,
+    )
+  })
+}
+
+test "snares that were all heard are matched, beside a tenor that wasn't" with scenarios {
+  with_tool(() => {
+    file = """
+      \{"drums": [\{"name": "Worn", "kind": "snare", "diameter_inches": 14,
+       "grams_per_square_meter": 450, "tap_limit": 900, "per_eighth": [300, 110, 30],
+       "taps": [890.6, 891.2, 890.9, 891.3, 891.0, 890.8], "heard_hz": 532},
+       \{"name": "Good", "kind": "snare", "diameter_inches": 14,
+       "grams_per_square_meter": 450, "limit": 40000, "per_eighth": [300, 110, 30],
+       "tensions": [28900, 29100, 28800, 29000, 28950, 28850], "heard_hz": 541},
+       \{"name": "Third", "kind": "snare", "diameter_inches": 14,
+       "grams_per_square_meter": 450, "limit": 40000, "per_eighth": [300, 110, 30],
+       "tensions": [32000, 32200, 31900, 32100, 32050, 31950], "heard_hz": 548},
+       \{"name": "High tenor", "kind": "tenor", "pitch": 240, "diameter_inches": 15,
+       "grams_per_square_meter": 300, "limit": 6000, "per_eighth": [60, 20, 4],
+       "tensions": [4300, 4150, 4050, 4170, 4320, 4180, 4020, 4160]}]}
+      """
+    expected = """
+      == Worn: 537.39 Hz ==
+
+      Step  Bolt  Turn         Tap after
+         1     1  tighten 1/8      895.0
+         2     4  tighten 1/8      895.7
+         3     2  tighten 1/8      897.6
+         4     5  tighten 1/8      897.4
+         5     3  tighten 1/8      899.4
+         6     6  tighten 1/8      899.3
+
+      Bolt  Total        Tap now  Tap after
+         1  tighten 1/8    890.6      899.1
+         2  tighten 1/8    891.2      899.7
+         3  tighten 1/8    890.9      899.4
+         4  tighten 1/8    891.3      899.8
+         5  tighten 1/8    891.0      899.5
+         6  tighten 1/8    890.8      899.3
+
+      Mode   Hz now             Beats/s  Hz after           Beats/s
+      (0,1)  532.00                   -  537.06                   -
+      (1,1)  890.91 & 891.01       0.10  899.38 & 899.48       0.10
+      (2,1)  1194.14 & 1194.16     0.02  1205.49 & 1205.51     0.02
+      (0,2)  1283.54                  -  1295.74                  -
+      (3,1)  1483.53 & 1483.53     0.00  1497.63 & 1497.63     0.00
+
+      == Good: 537.39 Hz ==
+
+      Step  Bolt  Turn
+         1     1  loosen  1/8
+         2     4  loosen  1/8
+         3     2  loosen  1/8
+         4     5  loosen  1/8
+
+      Bolt  Total        N/m now  N/m after
+         1  loosen  1/8    28900      28460
+         2  loosen  1/8    29100      28660
+         3  leave          28800      28520
+         4  loosen  1/8    29000      28560
+         5  loosen  1/8    28950      28510
+         6  leave          28850      28570
+
+      Mode   Hz now             Beats/s  Hz after           Beats/s
+      (0,1)  541.00                   -  537.37                   -
+      (1,1)  869.11 & 870.31       1.20  863.65 & 864.10       0.45
+      (2,1)  1165.56 & 1165.76     0.19  1157.81 & 1157.89     0.07
+      (0,2)  1252.94                  -  1244.53                  -
+      (3,1)  1448.14 & 1448.14     0.00  1438.44 & 1438.44     0.00
+
+      == Third: 537.39 Hz ==
+
+      Step  Bolt  Turn
+         1     1  loosen  2/8
+         2     4  loosen  2/8
+         3     2  loosen  2/8
+         4     5  loosen  2/8
+         5     3  loosen  1/8
+         6     6  loosen  2/8
+         7     4  loosen  1/8
+         8     2  loosen  1/8
+
+      Bolt  Total        N/m now  N/m after
+         1  loosen  2/8    32000      30760
+         2  loosen  3/8    32200      30820
+         3  loosen  1/8    31900      30820
+         4  loosen  3/8    32100      30720
+         5  loosen  2/8    32050      30810
+         6  loosen  2/8    31950      30730
+
+      Mode   Hz now             Beats/s  Hz after           Beats/s
+      (0,1)  548.00                   -  537.14                   -
+      (1,1)  914.54 & 915.68       1.14  896.77 & 897.20       0.43
+      (2,1)  1226.43 & 1226.61     0.18  1202.19 & 1202.26     0.07
+      (0,2)  1318.35                  -  1292.23                  -
+      (3,1)  1523.75 & 1523.75     0.00  1493.57 & 1493.57     0.00
+
+      == High tenor: 240.00 Hz ==
+
+      Step  Bolt  Turn
+         1     1  loosen  1/8
+         2     5  loosen  2/8
+         3     3  tighten 2/8
+         4     7  tighten 2/8
+         5     2  tighten 1/8
+         6     6  tighten 1/8
+         7     4  tighten 1/8
+         8     8  tighten 1/8
+         9     3  tighten 1/8
+        10     7  tighten 2/8
+
+      Bolt  Total        N/m now  N/m after
+         1  loosen  1/8     4300       4308
+         2  tighten 1/8     4150       4258
+         3  tighten 3/8     4050       4258
+         4  tighten 1/8     4170       4258
+         5  loosen  2/8     4320       4268
+         6  tighten 1/8     4180       4288
+         7  tighten 4/8     4020       4288
+         8  tighten 1/8     4160       4288
+
+      Mode   Hz now           Beats/s  Hz after         Beats/s
+      (0,1)  236.84                 -  239.88                 -
+      (1,1)  374.83 & 379.88     5.05  382.08 & 382.35     0.27
+      (2,1)  505.21 & 505.73     0.52  512.24 & 512.32     0.08
+      (0,2)  544.20                 -  550.64                 -
+      (3,1)  627.93 & 628.24     0.32  636.42 & 636.43     0.02
+
+      == Summary ==
+
+      Drum        Target Hz  Hz after  Cents off  Worst beat/s  Steps
+      Worn           537.39    537.06       -1.1          0.10      6
+      Good           537.39    537.37       -0.1          0.45      4
+      Third          537.39    537.14       -0.8          0.43      8
+      High tenor     240.00    239.88       -0.8          0.27     10
+
+      The snares' pitch was lowered so that Worn can reach it.
+
+      The highest and lowest tuned snares beat 0.32 times a second.
 
       """
     expect run_command("", input: file) == CommandResult { stdout: expected }
