@@ -1434,6 +1434,110 @@ test "a file is rejected if only its lead snare was heard" with scenarios {
   })
 }
 
+fn good_and_two_fresh(tension: Int) -> Text {
+  drums = [
+    even_snare("Good", 30_000),
+    even_snare("Fresh 1", tension),
+    even_snare("Fresh 2", tension),
+  ]
+  corps_of(drums.map(drum => drum[..])).replace("345, 100", "900, 330, 90")
+}
+
+test "a file is rejected if fresh heads would bring a good snare down over 600 cents"
+    with scenarios {
+  with_tool(() => {
+    expect_rejected(
+      good_and_two_fresh(each(14_900, 300)),
+      "the snares' median is more than 600 cents below Good, so set snare_pitch",
+    )
+  })
+}
+
+test "a good snare still comes down to a median that's just within 600 cents" with scenarios {
+  with_tool(() => {
+    expected = """
+      == Good: 394.32 Hz ==
+
+      Step  Bolt  Turn
+         1     1  loosen  2/8
+         2     4  loosen  2/8
+         3     2  loosen  2/8
+         4     5  loosen  2/8
+         5     3  loosen  2/8
+         6     6  loosen  2/8
+         7     1  loosen  2/8
+         8     4  loosen  2/8
+         9     2  loosen  2/8
+        10     5  loosen  2/8
+        11     3  loosen  2/8
+        12     6  loosen  2/8
+        13     1  loosen  2/8
+        14     4  loosen  2/8
+        15     2  loosen  2/8
+        16     5  loosen  2/8
+        17     3  loosen  2/8
+        18     6  loosen  2/8
+        19     1  loosen  2/8
+        20     4  loosen  2/8
+        21     2  loosen  2/8
+        22     5  loosen  2/8
+        23     3  loosen  2/8
+        24     6  loosen  2/8
+        25     4  loosen  1/8
+        26     2  loosen  1/8
+        27     6  loosen  1/8
+
+      Bolt  Total        N/m now  N/m after
+         1  loosen  8/8    30000      15420
+         2  loosen  9/8    30000      15000
+         3  loosen  8/8    30000      15420
+         4  loosen  9/8    30000      15000
+         5  loosen  8/8    30000      15420
+         6  loosen  9/8    30000      15000
+
+      Mode   Hz now             Beats/s  Hz after           Beats/s
+      (0,1)  555.81                   -  395.76                   -
+      (1,1)  885.59 & 885.59       0.00  630.57 & 630.57       0.00
+      (2,1)  1186.96 & 1186.96     0.00  845.16 & 845.16       0.00
+      (0,2)  1275.82                  -  908.39                   -
+      (3,1)  1474.60 & 1474.60     0.00  1049.97 & 1050.00     0.03
+
+      == Fresh 1: 394.32 Hz ==
+
+      No turns are needed.
+
+      Mode   Hz now             Beats/s  Hz after           Beats/s
+      (0,1)  394.32                   -  394.32                   -
+      (1,1)  628.29 & 628.29       0.00  628.29 & 628.29       0.00
+      (2,1)  842.10 & 842.10       0.00  842.10 & 842.10       0.00
+      (0,2)  905.14                   -  905.14                   -
+      (3,1)  1046.17 & 1046.17     0.00  1046.17 & 1046.17     0.00
+
+      == Fresh 2: 394.32 Hz ==
+
+      No turns are needed.
+
+      Mode   Hz now             Beats/s  Hz after           Beats/s
+      (0,1)  394.32                   -  394.32                   -
+      (1,1)  628.29 & 628.29       0.00  628.29 & 628.29       0.00
+      (2,1)  842.10 & 842.10       0.00  842.10 & 842.10       0.00
+      (0,2)  905.14                   -  905.14                   -
+      (3,1)  1046.17 & 1046.17     0.00  1046.17 & 1046.17     0.00
+
+      == Summary ==
+
+      Drum     Target Hz  Hz after  Cents off  Worst beat/s  Steps
+      Good        394.32    395.76       +6.3          0.03     27
+      Fresh 1     394.32    394.32        0.0          0.00      0
+      Fresh 2     394.32    394.32        0.0          0.00      0
+
+      The highest and lowest tuned snares beat 1.43 times a second.
+
+      """
+    expect run_command("", input: good_and_two_fresh(15_100)) == CommandResult { stdout: expected }
+  })
+}
+
 test "a trial in which tightening lowered the bolt is rejected" with scenarios {
   with_tool(() => {
     file = """
