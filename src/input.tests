@@ -1,3 +1,5 @@
+import random
+
 const tenor = """
   \{"name": "Tenor", "kind": "tenor", "pitch": 240, "diameter_inches": 15,
    "grams_per_square_meter": 300, "limit": 4400, "tensions": [4260, 4180, 4290, 4210],
@@ -173,5 +175,61 @@ test "a file is rejected exactly when some snares were heard, and it names the f
     }
   } else {
     expect read_corps(file).drums.size == 3
+  }
+}
+
+fn snare_entry(name: Str, tensions: [Int], limit: Int = 40_000, mass: Int = 450) -> Text {
+  """
+    \{"name": "{name}", "kind": "snare", "diameter_inches": 14, "grams_per_square_meter": {mass},
+     "limit": {limit}, "per_eighth": [300, 100], "tensions": {tensions}}
+    """
+}
+
+fn far_below(name: Str) -> Text {
+  "the snares' median is more than 600 cents below {name}, so set snare_pitch"
+}
+
+test "a file is rejected exactly when the median is far below a snare, and it names the first" {
+  var rng = random.new(each(0..300)), drums: List<Text> = [tenor]
+  var pitches = List<(Int, F64)>()  // of the snares that are within their limit, in any one unit
+  for i in 0..rng.between(1, 6) {
+    (mean, tilt) = (rng.between(3000, 36_000), rng.below(2000))
+    (mass, is_beyond) = (rng.between(300, 600), rng.below(5) == 0)
+    limit = mean + tilt - if is_beyond { 1 } else { 0 }
+    drums.push(snare_entry("Snare {i}", [mean + tilt, mean, mean - tilt], limit, mass))
+    if not is_beyond { pitches.push((i, (F64(mean) / F64(mass)).sqrt())) }
+  }
+
+  var middle = pitches.map(snare => snare.1).sorted_by(pitch => pitch)
+  while middle.size > 2 { middle = copy middle[1..middle.size - 1] }
+  if middle is [low, high] and (high / low).powi(12) <= 2.0 { middle = [(low + high) / 2.0] }
+
+  fields = "\"drums\": [{drums.join(", ")}]"
+  expect read_corps("\{\"snare_pitch\": 300, {fields}}").drums.size == drums.size
+  if middle.last() is some(median)
+      and pitches.first_where(snare => (snare.1 / median).powi(2) > 2.0) is some(far) {
+    expect read_corps("\{{fields}}") fails BadFile { message: far_below("Snare {far.0}") }
+  } else {
+    expect read_corps("\{{fields}}").drums.size == drums.size
+  }
+}
+
+fn read_with_fresh(good: Str, tension: Int, heard: Str = "") -> Corps {
+  fresh = snare_entry("Fresh", [tension; 3]).replace(`"kind"`, "{heard}\"kind\"")
+  read_corps("\{\"drums\": [{fresh}, {good}, {fresh.replace("Fresh", "Other")}]}")
+}
+
+test "half the tension is exactly 600 cents below, and is allowed" {
+  half = 100 * each(100..200)
+  good = snare_entry("Good", [2 * half; 3])
+  expect read_with_fresh(good, half).drums.size == 3
+  expect read_with_fresh(good, half - 1) fails BadFile { message: far_below("Good") }
+}
+
+test "it's the heard pitches that have to be within 600 cents" {
+  good = snare_entry("Good", [30_000; 3]).replace(`"kind"`, `"heard_hz": 500, "kind"`)
+  expect read_with_fresh(good, 10_000, `"heard_hz": 354, `).drums.size == 3
+  expect read_with_fresh(good, 30_000, `"heard_hz": 353, `) fails BadFile {
+    message: far_below("Good"),
   }
 }

@@ -226,10 +226,27 @@ fn median_pitch(drums: [Drum]) -> F64? {
   // One that's beyond its limit will be refused at any pitch, so it has no say unless all are.
   tunable = snares.filter(snare => not snare.head().is_beyond_limit())
   pitches = (if tunable.is_empty() { snares } else { tunable })
-    .map(snare => snare.membrane().even_pitch(head.mean_tension(snare.tensions)))
+    .map(evened_pitch)
     .sorted_by(pitch => pitch)
   (low, high) = (pitches[(pitches.size - 1) / 2], pitches[pitches.size / 2])
   if is_within_semitone(high, low) { (low + high) / 2.0 } else { high }
+}
+
+// Unless a pitch was asked for, the median is at most 600 cents below each snare that could be
+// turned. This has its own numbers and its own formula for cents.
+pub spec fn spares_good_snares(corps: Corps) -> Bool {
+  if corps.snare_pitch is not none { return true }
+  median = median_pitch(corps.drums) else return true
+  every drum in corps.drums {
+    if drum.kind is :snare and drum.tensions.all(tension => tension <= drum.limit) {
+      tuning.interval(evened_pitch(drum), median) <= 600.000001
+    }
+  }
+}
+
+// Returns the pitch that a snare would have if its tension were evened out.
+fn evened_pitch(snare: Drum) -> F64 {
+  snare.membrane().even_pitch(head.mean_tension(snare.tensions))
 }
 
 fn is_within_semitone(high: F64, low: F64) -> Bool { cents_above(high, low) <= 100.0 }
