@@ -29,6 +29,7 @@ None.
     before the first step. That's the largest principal stress anywhere in the head, by the model that
     gives the tones.
 16. My snares are never matched by comparing a pitch that I heard with one that I didn't.
+17. Without `snare_pitch`, no snare is brought down to a median that's more than 600 cents below it.
 
 ## Other rules
 - A head that's beyond its limit already is refused, and the tuner is told to slacken it and measure
@@ -61,6 +62,9 @@ None.
 - For the snares' median, each one's pitch is the one that it would have if its tension were evened
   out, which is a little above its pitch now. With an even count, the median is the mean of the two
   middle snares, or the higher of them if they're more than 100 cents apart.
+- The 600 cents of rule 17 are from that evened pitch to the median, before any lowering. Exactly 600
+  is allowed, to a millionth of a cent. A snare that's beyond its limit is left out, and a missing
+  `heard_hz` is reported first.
 - A `snare_pitch` is never lowered. Without one, a snare that's beyond its limit has no say in the
   median, and the pitch is lowered only for a snare that can then be tuned.
 - A snare lowers the others to its pitch at the limit, or else to the nearest pitch that it reaches.

@@ -112,7 +112,8 @@ steps says so, in the same words whatever the cause:
 | `heard_hz` | Optional. The drum's pitch now, as you hear it. If any snare has it, every snare needs it. |
 
 Set `snare_pitch` when most of the heads are fresh. Otherwise the median is a loose head's pitch,
-and the others are brought down to it.
+and the others are brought down to it. If it's more than 600 cents below a snare that's within its
+limit, the file is rejected, and the message names the first such snare.
 
 The limit is on the tension at each bolt. If yours is the material's, leave a margin of 6%, since
 the stress inside an uneven head is higher. No step takes that stress more than 6% over the limit. If
@@ -175,6 +176,9 @@ Proved, for every drum, from its own tensions, limit, `per_eighth`, size and mas
   Without it, nothing is corrected.
 - Drums are only tuned if every snare has `heard_hz`, or none has. That no other file is rejected for
   this, and the message, are only tested.
+- Without a `snare_pitch`, drums are only tuned if the median is at most 600 cents below each snare
+  that's within its limit, to a millionth of a cent. Working out each snare's pitch and the median,
+  that no other file is rejected for this, and the message, are only tested.
 - From a trial's tensions, each number of `per_eighth` is the mean change for an eighth at its
   distance, with halves rounded away from zero and no zero at the end. That those are the tensions
   and the bolt that you gave, and that entering the result gives the same turns, are only tested.

@@ -4,6 +4,7 @@ import scan
 import unicode
 import ./corps { Corps, Drum, Kind, Name, Taps }
 import ./head { Change, Head, Spread, Tension, Tensions }
+import ./matching
 import ./membrane { Correction, GramsPerSquareMeter, Inches, Membrane }
 import ./pitch { Hertz, Pitch, standard_a4 }
 import ./trial { Trial }
@@ -50,7 +51,9 @@ pub data BadFile { message: Text }
 data Mistake { field: Text? = none, problem: Text }
 
 pub fn read_corps(bytes: [u8]) -> Corps {
-  claim if succeeds { result.hears_snares_alike() }
+  claim if succeeds {
+    result.hears_snares_alike() and matching.spares_good_snares(result)
+  }
 
   file = decode(bytes)
   var drums = List<Drum>()
@@ -68,7 +71,14 @@ pub fn read_corps(bytes: [u8]) -> Corps {
     fail BadFile { message: "\"drums[{i}].heard_hz\": {problem}" }
   }
 
-  Corps { a4_hz: file.a4_hz, snare_pitch: file.snare_pitch, come_up: file.come_up, drums }
+  band = Corps { a4_hz: file.a4_hz, snare_pitch: file.snare_pitch, come_up: file.come_up, drums }
+  if matching.snare_far_above_median(band) is some(name) {
+    fail BadFile {
+      message: "the snares' median is more than 600 cents below {name}, so set snare_pitch",
+    }
+  }
+
+  band
 }
 
 // Returns none unless some snares were heard and others weren't.

@@ -7,6 +7,10 @@ import ./tuning { Outcome }
 
 const max_lowerings = 8
 
+// The median may be 600 cents below a snare. Half the tension is exactly that, so the last digit is
+// there to keep rounding from rejecting it.
+const max_cents_down = 600.000001
+
 // `target` is in Hz, and `note` is its name if it was given as one.
 pub data Verdict { drum: Drum, target: F64, note: Text?, outcome: Outcome }
 
@@ -225,11 +229,24 @@ fn median_pitch(drums: [Drum]) -> F64? {
 
   // One that's beyond its limit will be refused at any pitch, so it has no say unless all are.
   tunable = snares.filter(snare => not snare.head().is_beyond_limit())
-  pitches = (if tunable.is_empty() { snares } else { tunable })
-    .map(evened_pitch)
-    .sorted_by(pitch => pitch)
+  pitches =
+    (if tunable.is_empty() { snares } else { tunable }).map(evened_pitch).sorted_by(pitch => pitch)
   (low, high) = (pitches[(pitches.size - 1) / 2], pitches[pitches.size / 2])
   if is_within_semitone(high, low) { (low + high) / 2.0 } else { high }
+}
+
+// Returns the first snare that would be brought too far down to the median.
+pub fn snare_far_above_median(corps: Corps) -> Name? {
+  claim (result is none) == spares_good_snares(corps)
+
+  if corps.snare_pitch is not none { return none }
+  median = try median_pitch(corps.drums)
+  for drum in corps.drums {
+    if drum.kind is :tenor or drum.head().is_beyond_limit() { continue }
+    if not (cents_above(evened_pitch(drum), median) <= max_cents_down) { return drum.name }
+  }
+
+  none
 }
 
 // Unless a pitch was asked for, the median is at most 600 cents below each snare that could be
