@@ -200,8 +200,9 @@ Checked on every run, with a proof that no turns are given without passing:
 Only tested:
 - The tones, against published values and against a second solver that uses another method, and
   where an uneven head goes slack. The solvers agree to 0.001 Hz on five tenor heads. A very uneven
-  snare's tones are less exact: by up to about 0.05 Hz if its bolts are 20% from their mean, and by
-  several Hz at 50%. They haven't been compared with a real drum.
+  snare's tones are less exact: by up to about 0.3 Hz if its bolts are 20% from their mean, and by
+  several Hz at 50%. From about 35%, the tones that are called (3,1) can be a higher pair's. They
+  haven't been compared with a real drum.
 - The largest stress in a head, against the second solver. They agree to 0.2% on very uneven heads.
   By that solver, the printed steps for lopsided heads and stiff hoops keep the margin to 0.05%.
 - That the search finds the best totals, against trying them all on small drums, and that it finds

@@ -86,6 +86,13 @@ test "uneven heads agree with a plain solver" {
   expect disagreement(each(Uneven.all).tensions) < 0.001
 }
 
+test "a snare with one half 20% tight and the other 20% loose has its tones to 0.3 Hz" {
+  snare = Membrane { diameter: 14.0, density: 450.0 }
+  sound = snare.sound(List.filled(6, 36_000) + List.filled(6, 24_000)) else panic("it's taut")
+  tone = sound.tones[Int(Mode.three_diameters)]
+  expect (tone.low - 1407.4).abs() < 0.3 and (tone.high - 1418.5).abs() < 0.3
+}
+
 test "the beat weights agree with the full solution, the better the more even the head is" {
   mode = each(Mode.one_diameter, Mode.two_diameters, Mode.three_diameters)
   (base, tolerance) = each((40_000, 0.02), (400_000, 0.002))
