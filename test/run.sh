@@ -53,7 +53,30 @@ expect_text out 'tuned snares beat 0.'
 snares 1 96 > many_bolts.json
 expect_exit 0 "$PROGRAM" many_bolts.json
 
-# Prints the same for snares that are tuned by ear. The trial raised bolt 1 by 9 Hz.
+# Prints $1 snares with $2 bolts and one side loose, which passes would overstress on their way up.
+lopsided_snares() {
+  awk -v drums="$1" -v bolts="$2" 'BEGIN {
+    printf "{\"snare_pitch\": 635, \"drums\": ["
+    for (d = 0; d < drums; d++) {
+      printf "%s{\"name\": \"Snare %d\", \"kind\": \"snare\", \"limit\": 40000,", d ? "," : "", d
+      printf "\"diameter_inches\": 14, \"grams_per_square_meter\": 450,"
+      printf "\"per_eighth\": [300, 110, 30, 0, -9], \"tensions\": ["
+      for (b = 0; b < bolts; b++) {
+        printf "%s%d", b ? "," : "", 30000 + 4000 * cos(6.283 * b / bolts + d)
+      }
+      printf "]}"
+    }
+    print "]}"
+  }'
+}
+
+lopsided_snares 100 12 > massed.json
+expect_exit 0 "$PROGRAM" massed.json
+expect_text out 'tuned snares beat 0.'
+lopsided_snares 1 96 > many_bolts.json
+expect_exit 0 "$PROGRAM" many_bolts.json
+
+# Prints a corps of uneven snares that are tuned by ear. The trial raised bolt 1 by 9 Hz.
 snares_by_ear() {
   awk -v drums="$1" -v bolts="$2" 'BEGIN {
     printf "{\"drums\": ["
