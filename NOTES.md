@@ -14,8 +14,8 @@ None.
    one.
 7. Without a `snare_pitch`, the snares' target is never more than 100 cents below their median, and
    lowering it never costs a snare its tuning.
-8. A drum that's on pitch is never given turns that cut its error by less than 0.10. Its error is its
-   worst beat plus its distance from its target in Hz, both unrounded.
+8. A drum that's on pitch is never given turns that cut its error by less than 0.10. Its error is
+   its worst beat plus its distance from its target in Hz, both unrounded.
 9. The pitch that I'm told a head would sound at its limit is never then refused as needing more
    than the limit. That figure is rounded down, and "The nearest was" never prints above it.
 10. No step takes any bolt above my `tap_limit`, and each `Tap after` is that of the head after
@@ -26,8 +26,8 @@ None.
 13. `come_up` changes no drum's target, totals, tones or refusal.
 14. With `come_up`, a drum's steps begin with exactly those that it gets without it.
 15. After every step, the stress inside my head is at most 6% over its limit, or no more than it was
-    before the first step. That's the largest principal stress anywhere in the head, by the model that
-    gives the tones.
+    before the first step. That's the largest principal stress anywhere in the head, by the model
+    that gives the tones.
 16. My snares are never matched by comparing a pitch that I heard with one that I didn't.
 17. Without `snare_pitch`, no snare is brought down to a median that's more than 600 cents below it.
 
@@ -41,14 +41,16 @@ None.
   whichever rule is the cause.
 - A step is at most a quarter turn, or a sixteenth of the drum's largest total if that's more. So
   steps only grow once a bolt needs six whole turns.
-- Steps cross the head in passes. If that can't be done safely, they're half the size, and each pass
-  goes from the tightest bolt to the loosest. No sequence has more than 100 passes.
-- If passes aren't safe, the steps keep every bolt near its share of the way, in no fixed order. They
-  shrink to single eighths near slack or the limit, and there are at most 100 times as many as bolts.
+- Steps cross the head in passes. If the bolts have no room for that, they're half the size, and
+  each pass goes from the tightest bolt to the loosest. No sequence has more than 100 passes.
+- If neither has room, or the passes would overstress the head, the steps keep every bolt near its
+  share of the way, in no fixed order. They shrink to single eighths near slack or the limit, and
+  there are at most 100 times as many as bolts.
 - With `come_up`, each bolt whose total is a loosening then gets `loosen  1/8` and straight after it
-  `tighten 1/8`, lowest bolt first, if that's safe. They're ordinary steps, with a `Tap after` if the
-  drum has taps, and they count in the summary.
-- A bolt whose extra eighth isn't safe gets neither step, the others get theirs, and a line names it.
+  `tighten 1/8`, lowest bolt first, if that's safe. They're ordinary steps, with a `Tap after` if
+  the drum has taps, and they count in the summary.
+- A bolt whose extra eighth isn't safe gets neither step, the others get theirs, and a line names
+  it.
 - That last eighth is the only time that a bolt is turned against its total.
 - A pitch within the limit is still refused if no safe whole eighths are found that reach it. The
   refusal gives the nearest pitch that the search found. If it found none, or only made a flat head
@@ -62,9 +64,9 @@ None.
 - For the snares' median, each one's pitch is the one that it would have if its tension were evened
   out, which is a little above its pitch now. With an even count, the median is the mean of the two
   middle snares, or the higher of them if they're more than 100 cents apart.
-- The 600 cents of rule 17 are from that evened pitch to the median, before any lowering. Exactly 600
-  is allowed, to a millionth of a cent. A snare that's beyond its limit is left out, and a missing
-  `heard_hz` is reported first.
+- The 600 cents of rule 17 are from that evened pitch to the median, before any lowering. Exactly
+  600 is allowed, to a millionth of a cent. A snare that's beyond its limit is left out, and a
+  missing `heard_hz` is reported first.
 - A `snare_pitch` is never lowered. Without one, a snare that's beyond its limit has no say in the
   median, and the pitch is lowered only for a snare that can then be tuned.
 - A snare lowers the others to its pitch at the limit, or else to the nearest pitch that it reaches.

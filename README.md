@@ -83,8 +83,8 @@ another eighth and straight back up, lowest bolt first. For the drum above, the 
 These count in the summary's `Steps`. No target, total, tone or refusal changes.
 
 A bolt gets neither step if that extra eighth would leave any bolt slack, overstress the head or, on
-a hoop that rocks, pull a bolt beyond the limit. The drum still counts as tuned, and a line after its
-steps says so, in the same words whatever the cause:
+a hoop that rocks, pull a bolt beyond the limit. The drum still counts as tuned, and a line after
+its steps says so, in the same words whatever the cause:
 
     Bolt 4 can't come up: another eighth down would leave a bolt slack or beyond the limit.
 
@@ -116,9 +116,9 @@ and the others are brought down to it. If it's more than 600 cents below a snare
 limit, the file is rejected, and the message names the first such snare.
 
 The limit is on the tension at each bolt. If yours is the material's, leave a margin of 6%, since
-the stress inside an uneven head is higher. No step takes that stress more than 6% over the limit. If
-the head starts further over than that, no step takes it above where it started. A pitch that can't
-be reached that way is refused, with "no way was found".
+the stress inside an uneven head is higher. No step takes that stress more than 6% over the limit.
+If the head starts further over than that, no step takes it above where it started. A pitch that
+can't be reached that way is refused, with "no way was found".
 
 The head is modeled as an ideal membrane, with no air or shell, so a real drum sounds lower. To
 allow for that, give `heard_hz`. The drum's pitch, at any tensions, is then multiplied by that over
@@ -126,9 +126,9 @@ the model's pitch now. Taps, the other modes and their beats aren't corrected. A
 under 0.5 or over 1.25 times the model's pitch is rejected, since it's probably an overtone.
 
 A heard pitch can't be matched to the model's, so a file is rejected if only some of its snares have
-`heard_hz`, with or without `snare_pitch`. Each tenor may have it or not. If a snare is so slack that
-it has no clear tones, tune it in a file of its own first, with a `snare_pitch`. Then you can hear it
-and enter it with the others.
+`heard_hz`, with or without `snare_pitch`. Each tenor may have it or not. If a snare is so slack
+that it has no clear tones, tune it in a file of its own first, with a `snare_pitch`. Then you can
+hear it and enter it with the others.
 
 ## What's proved, and what's tested
 
@@ -149,8 +149,8 @@ Proved, for every drum, from its own tensions, limit, `per_eighth`, size and mas
 - `come_up` changes no drum's target, totals, tones or refusal, and its steps begin with exactly
   those that it gets without it. The rest are an eighth down and an eighth up for each bolt whose
   total is a loosening, lowest first. Such a bolt is skipped exactly when going down would leave a
-  bolt slack or beyond the limit, or fail the check on the stress. Printing the line that names it is
-  only tested.
+  bolt slack or beyond the limit, or fail the check on the stress. Printing the line that names it
+  is only tested.
 - The predicted tones are computed from exactly the tensions that the steps end with. That the
   solver gets them right is only tested.
 - A head is refused as beyond its limit exactly when one of its bolts is. Otherwise, a pitch is
@@ -174,8 +174,8 @@ Proved, for every drum, from its own tensions, limit, `per_eighth`, size and mas
   far. Printing it as a tap is only tested.
 - With `heard_hz`, the pitch now is exactly what you heard, and the other modes are the model's own.
   Without it, nothing is corrected.
-- Drums are only tuned if every snare has `heard_hz`, or none has. That no other file is rejected for
-  this, and the message, are only tested.
+- Drums are only tuned if every snare has `heard_hz`, or none has. That no other file is rejected
+  for this, and the message, are only tested.
 - Without a `snare_pitch`, drums are only tuned if the median is at most 600 cents below each snare
   that's within its limit, to a millionth of a cent. Working out each snare's pitch and the median,
   that no other file is rejected for this, and the message, are only tested.
@@ -205,15 +205,15 @@ Only tested:
   haven't been compared with a real drum.
 - The largest stress in a head, against the second solver. They agree to 0.2% on very uneven heads.
   By that solver, the printed steps for lopsided heads and stiff hoops keep the margin to 0.05%.
-- That the search finds the best totals, against trying them all on small drums, and that it finds
-  a safe order, which crosses the head, when there's room. On sample heads that are fresh or have
-  every bolt near the limit, on hoops that rock, that it finds a clean way up or down. **The search
-  can miss**, and then it refuses a pitch that could be reached, or gives turns that leave the head
-  beating. That can happen:
+- That the search finds the best totals, against trying them all on small drums, and that it finds a
+  safe order when there's room, by crossing the head if that's safe. On sample heads that are fresh
+  or have every bolt near the limit, on hoops that rock, that it finds a clean way up or down. **The
+  search can miss**, and then it refuses a pitch that could be reached, or gives turns that leave
+  the head beating. That can happen:
   - for a pitch within about an eighth of the limit, or that leaves the stress right at its margin
   - if a head is so near slack or its limit that it only gets clear by turning a bolt one way and
-    later back. On a hoop that rocks, bring a fresh head up a little by hand, or let a tight one down,
-    and measure it again
+    later back. On a hoop that rocks, bring a fresh head up a little by hand, or let a tight one
+    down, and measure it again
   - if only a very few orders are safe, since it follows the 16 likeliest at a time, or if it would
     take more than 100 steps a bolt.
 - Reading the file, giving each drum its numbers, and printing the report. Tests follow the printed
