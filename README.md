@@ -115,6 +115,9 @@ Set `snare_pitch` when most of the heads are fresh. Otherwise the median is a lo
 and the others are brought down to it. If it's more than 600 cents below a snare that's within its
 limit, the file is rejected, and the message names the first such snare.
 
+If the snares are lowered for a weak one, it can end so near its limit that it still beats hard. A
+`snare_pitch` that's a few cents lower may leave it room to be evened out.
+
 The limit is on the tension at each bolt. If yours is the material's, leave a margin of 6%, since
 the stress inside an uneven head is higher. No step takes that stress more than 6% over the limit.
 If the head starts further over than that, no step takes it above where it started. A pitch that
@@ -134,7 +137,7 @@ hear it and enter it with the others.
 
 The proofs leave these things out:
 - They take `per_eighth` as exactly what a turn does. A trial's is rounded, so after many turns a
-  real bolt can be a few percent tighter than predicted.
+  real bolt can be a few percent tighter than predicted, even beyond the limit.
 - Slack is about the tension at each bolt, and not the inside of the head. Working out the stress
   inside is only tested.
 - They don't say that a drum which could be tuned will be, or that its beats will be slow.
