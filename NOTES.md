@@ -73,8 +73,7 @@ These are the ones that neither SPEC.md nor README.md gives.
   changed.
 - A tap that stands for the same whole tension as `tap_limit` is at the limit, and not beyond it,
   even if it's a hair higher.
-- The taps that a pitch needs are those of the whole N/m that it needs, rounded up to a tenth. So a
-  `tap_limit` of that figure is enough.
+- The taps that a pitch needs are those of the whole N/m that it needs, rounded up to a tenth.
 - A trial's `per_eighth` is in whole N/m. It's printed as the drum's first paragraph, even if the
   drum is refused.
 

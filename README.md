@@ -226,5 +226,6 @@ Only tested:
   lines.
 - That you can ask for the pitch that's printed for a head's limit, without being told that it needs
   more. The rounding is proved never to go up, but printing it and reading it back are only tested.
-- That the taps which a pitch is said to need are enough as a `tap_limit`. The rounding is proved
-  never to go down.
+- That with the taps which a pitch is said to need as your `tap_limit`, you aren't told again that
+  it needs more. The rounding is proved never to go down. The pitch may still be refused, with "no
+  way was found", since the turns need some room below the limit.

@@ -7,6 +7,8 @@ const tenor = """
    "per_eighth": [60, 20], "tensions": [4050, 3900, 3800, 3950, 4050, 3900]}
   """
 
+const by_ear: Str = embed "../by_ear.json"
+
 fn corps_of(drums: [Str]) -> Text { "\{\"drums\": [{drums.join(", ")}]}" }
 
 // Runs a test's commands on a machine whose file corps.json has one tenor.
@@ -888,6 +890,19 @@ test "refusals give taps and corrected pitches" with scenarios {
 
       """
     expect run_command("", input: file) == CommandResult { exit_code: 1, stdout: expected }
+  })
+}
+
+test "a tap_limit of the taps that a pitch needs ends that refusal, but may leave no way there"
+    with scenarios {
+  (tap_limit, exit_code, expected) = each(
+    ("340", 1, "Refused: this pitch needs taps of 346.7 Hz"),
+    ("346.7", 1, "Refused: no way was found"),
+    ("346.8", 0, "Low      190.49    190.25"),
+  )
+  with_tool(() => {
+    result = run_command("", input: by_ear.replace("D3", "F3").replace("340", tap_limit))
+    expect result.exit_code == exit_code and result.stdout.contains(expected)
   })
 }
 

@@ -83,7 +83,8 @@ fn explain(refusal: Refusal, drum: Drum, target: F64) -> Text {
   }
 }
 
-// This is rounded up, so that a limit of as much is enough.
+// This is rounded up, so that with a limit of as much, the pitch isn't said to need more. It may
+// still be out of reach, since whole eighths can't put every bolt right at the limit.
 fn describe_need(drum: Drum, target: F64) -> Text {
   needed = drum.membrane().even_tension(target).ceil()
   if drum.taps is none { return needed.to_fixed(0) }

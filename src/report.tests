@@ -462,7 +462,7 @@ test "a refusal gives the tuner's own taps, and not those of their rounded tensi
   expect explain(:out_of_reach(none), light, 200.0).ends_with("within the limit of 383.0 Hz.")
 }
 
-test "the taps that a pitch is said to need are the lowest tap_limit that allows it" {
+test "the taps that a pitch is said to need are the lowest tap_limit that ends that refusal" {
   var rng = random.new(each(0..40))
   drum = with_taps(random_snare(edit rng, "Short", rng.between(200, 500), room: 0.01), edit rng)
   pitch = "{rng.between(550, 600)}"
