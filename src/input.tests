@@ -1,18 +1,13 @@
 import random
+import ./sample_files { corps_of, snare_entry, tapped_tenor, tenor_entry, with_heard, with_trial }
 
-const tenor = """
-  \{"name": "Tenor", "kind": "tenor", "pitch": 240, "diameter_inches": 15,
-   "grams_per_square_meter": 300, "limit": 4400, "tensions": [4260, 4180, 4290, 4210],
-   "per_eighth": [60, 20]}
-  """
+const tenor = tenor_entry("Tenor", "240", [4260, 4180, 4290, 4210], limit: 4400)
 
-const trial_turn = `"trial": {"bolt": 2, "eighths": 2, "before": [4220, 4060, 4250, 4210]}`
-
-fn with_trial(drum: Str) -> Text { drum.replace(`"per_eighth": [60, 20]`, trial_turn) }
+const tried = with_trial(tenor, bolt: 2, eighths: 2, before: [4220.0, 4060.0, 4250.0, 4210.0])
 
 // Reads a file in which this drum comes second.
 fn read_drum(drum: Str) -> Drum {
-  read_corps("\{\"drums\": [{tenor.replace("Tenor", "First")}, {drum}]}").drums[1]
+  read_corps(corps_of([tenor.replace("Tenor", "First"), drum])).drums[1]
 }
 
 fn expect_rejected(drum: Str, field: Str, problem: Str) {
@@ -20,13 +15,13 @@ fn expect_rejected(drum: Str, field: Str, problem: Str) {
 }
 
 test "a trial gives the same drum as its per_eighth does" {
-  expect read_drum(with_trial(tenor)) == Drum { ..read_drum(tenor), is_from_trial: true }
+  expect read_drum(tried) == Drum { ..read_drum(tenor), is_from_trial: true }
 }
 
 test "a drum has a trial or per_eighth, and not both" {
-  both = tenor.replace(`"per_eighth"`, "{trial_turn}, \"per_eighth\"")
+  both = tried.replace(`"trial"`, `"per_eighth": [60, 20], "trial"`)
   expect_rejected(both, "", "give per_eighth or a trial, but not both")
-  neither = tenor.replace(",\n \"per_eighth\": [60, 20]", "")
+  neither = tenor.replace(`, "per_eighth": [60, 20]`, "")
   expect_rejected(neither, "", "a drum needs per_eighth or a trial")
 }
 
@@ -42,7 +37,7 @@ test "a mistake in a trial is named" {
     ("4060", "1000001", ".trial.before[1]", "must be 1 to 1000000"),
     ("4060", "4060.5", ".trial.before[1]", "must be a whole number"),
   )
-  expect_rejected(with_trial(tenor).replace(from, to), field, problem)
+  expect_rejected(tried.replace(from, to), field, problem)
 }
 
 test "a trial's result has to meet the rules for per_eighth" {
@@ -54,7 +49,7 @@ test "a trial's result has to meet the rules for per_eighth" {
     ("4180", "204062", "[100001, 20]", out_of_range),
     ("4220, 4060, 4250", "4320, 4060, 4350", "[60, -30]", "must raise the mean tension"),
   )
-  drum = with_trial(tenor).replace(from, to)
+  drum = tried.replace(from, to)
   expect_rejected(drum, ".trial", "gives per_eighth {result}, which {problem}")
 }
 
@@ -66,11 +61,12 @@ test "only a pitch may be null" {
 }
 
 // On this head, a tap of 378.2 Hz stands for 4187.3 N/m, and one of 5844.626 Hz for a million.
-const tapped = """
-  \{"name": "Tenor", "kind": "tenor", "pitch": 240, "diameter_inches": 15,
-   "grams_per_square_meter": 300, "tap_limit": 380, "taps": [378.2, 376.5, 383.0, 377.4],
-   "trial": \{"bolt": 3, "eighths": 2, "before": [378.2, 374.7, 377.6, 375.6]}}
-  """
+const tapped = with_trial(
+  tapped_tenor("Tenor", "240", [378.2, 376.5, 383.0, 377.4], 380),
+  bolt: 3,
+  eighths: 2,
+  before: [378.2, 374.7, 377.6, 375.6],
+)
 
 test "taps, their limit and a trial's readings stand for tensions, rounded down" {
   drum = read_drum(tapped)
@@ -116,10 +112,6 @@ test "a tap is rejected if it, or the tension that it stands for, is out of rang
 test "a tap is accepted at both ends of the range of tensions" {
   expect read_drum(tapped.replace("380", "5.9")).limit == 1
   expect read_drum(tapped.replace("380", "5844.628")).limit == 1_000_000
-}
-
-fn with_heard(drum: Str, hertz: F64) -> Text {
-  drum.replace(`"pitch"`, "\"heard_hz\": {hertz}, \"pitch\"")
 }
 
 fn sound_now(drum: Drum) -> membrane.Sound {
@@ -168,7 +160,7 @@ test "a file is rejected exactly when some snares were heard, and it names the f
     drums.push(drum)
   }
 
-  file = "\{\"snare_pitch\": {each("null", "235")}, \"drums\": [{drums.join(", ")}]}"
+  file = corps_of(drums, "\"snare_pitch\": {each("null", "235")}")
   if is_any_heard and unheard.first() is some(i) {
     expect read_corps(file) fails BadFile {
       message: "\"drums[{i}].heard_hz\": is needed for Drum {i}, since another snare has it",
@@ -178,12 +170,8 @@ test "a file is rejected exactly when some snares were heard, and it names the f
   }
 }
 
-fn snare_entry(name: Str, tensions: [Int], limit: Int = 40_000, mass: Int = 450) -> Text {
-  """
-    \{"name": "{name}", "kind": "snare", "diameter_inches": 14, "grams_per_square_meter": {mass},
-     "limit": {limit}, "per_eighth": [300, 100], "tensions": {tensions}}
-    """
-}
+// A head of three bolts has no room for a longer `per_eighth`.
+const two_changes = [300, 100]
 
 fn far_below(name: Str) -> Text {
   "the snares' median is more than 600 cents below {name}, so set snare_pitch"
@@ -196,7 +184,7 @@ test "a file is rejected exactly when the median is far below a snare, and it na
     (mean, tilt) = (rng.between(3000, 36_000), rng.below(2000))
     (mass, is_beyond) = (rng.between(300, 600), rng.below(5) == 0)
     limit = mean + tilt - if is_beyond { 1 } else { 0 }
-    drums.push(snare_entry("Snare {i}", [mean + tilt, mean, mean - tilt], limit, mass))
+    drums.push(snare_entry("Snare {i}", [mean + tilt, mean, mean - tilt], limit, mass, two_changes))
     if not is_beyond { pitches.push((i, (F64(mean) / F64(mass)).sqrt())) }
   }
 
@@ -204,32 +192,34 @@ test "a file is rejected exactly when the median is far below a snare, and it na
   while middle.size > 2 { middle = copy middle[1..middle.size - 1] }
   if middle is [low, high] and (high / low).powi(12) <= 2.0 { middle = [(low + high) / 2.0] }
 
-  fields = "\"drums\": [{drums.join(", ")}]"
-  expect read_corps("\{\"snare_pitch\": 300, {fields}}").drums.size == drums.size
+  expect read_corps(corps_of(drums, `"snare_pitch": 300`)).drums.size == drums.size
   if middle.last() is some(median)
       and pitches.first_where(snare => (snare.1 / median).powi(2) > 2.0) is some(far) {
-    expect read_corps("\{{fields}}") fails BadFile { message: far_below("Snare {far.0}") }
+    expect read_corps(corps_of(drums)) fails BadFile { message: far_below("Snare {far.0}") }
   } else {
-    expect read_corps("\{{fields}}").drums.size == drums.size
+    expect read_corps(corps_of(drums)).drums.size == drums.size
   }
 }
 
-fn read_with_fresh(good: Str, tension: Int, heard: Str = "") -> Corps {
-  fresh = snare_entry("Fresh", [tension; 3]).replace(`"kind"`, "{heard}\"kind\"")
-  read_corps("\{\"drums\": [{fresh}, {good}, {fresh.replace("Fresh", "Other")}]}")
+fn three_bolts(name: Str, tension: Int) -> Text {
+  snare_entry(name, [tension; 3], per_eighth: two_changes)
+}
+
+fn read_with_fresh(good: Str, tension: Int, heard: F64? = none) -> Corps {
+  unheard = three_bolts("Fresh", tension)
+  fresh = if heard is some(hertz) { with_heard(unheard, hertz) } else { unheard }
+  read_corps(corps_of([fresh, good, fresh.replace("Fresh", "Other")]))
 }
 
 test "half the tension is exactly 600 cents below, and is allowed" {
   half = 100 * each(100..200)
-  good = snare_entry("Good", [2 * half; 3])
+  good = three_bolts("Good", 2 * half)
   expect read_with_fresh(good, half).drums.size == 3
   expect read_with_fresh(good, half - 1) fails BadFile { message: far_below("Good") }
 }
 
 test "it's the heard pitches that have to be within 600 cents" {
-  good = snare_entry("Good", [30_000; 3]).replace(`"kind"`, `"heard_hz": 500, "kind"`)
-  expect read_with_fresh(good, 10_000, `"heard_hz": 354, `).drums.size == 3
-  expect read_with_fresh(good, 30_000, `"heard_hz": 353, `) fails BadFile {
-    message: far_below("Good"),
-  }
+  good = with_heard(three_bolts("Good", 30_000), 500.0)
+  expect read_with_fresh(good, 10_000, heard: 354.0).drums.size == 3
+  expect read_with_fresh(good, 30_000, heard: 353.0) fails BadFile { message: far_below("Good") }
 }

@@ -1,15 +1,9 @@
 // These tests run the real main on a simulated machine.
 import server/scenarios { CommandResult, run_command, start_command }
-
-const tenor = """
-  \{"name": "Tenor", "kind": "tenor", "pitch": "A3", "diameter_inches": 16,
-   "grams_per_square_meter": 300, "limit": 6000,
-   "per_eighth": [60, 20], "tensions": [4050, 3900, 3800, 3950, 4050, 3900]}
-  """
-
-const by_ear: Str = embed "../by_ear.json"
-
-fn corps_of(drums: [Str]) -> Text { "\{\"drums\": [{drums.join(", ")}]}" }
+import ./sample_files {
+  by_ear, corps_of, even_snare, snare_entry, tapped_snare, tapped_tenor, tenor, tenor_entry,
+  with_heard, with_trial,
+}
 
 // Runs a test's commands on a machine whose file corps.json has one tenor.
 fn with_tool(scene: fn()) {
@@ -90,17 +84,9 @@ test "a refused drum gets a reason and no turns, and the others still get theirs
   })
 }
 
-// An even snare with six bolts. At 30,000 N/m and 450 g/m², it sounds a hair under 555.81 Hz.
-fn even_snare(name: Str, tension: Int, limit: Int = 40_000, mass: Int = 450) -> Text {
-  """
-    \{"name": "{name}", "kind": "snare", "diameter_inches": 14, "grams_per_square_meter": {mass},
-     "limit": {limit}, "per_eighth": [345, 100], "tensions": {List.filled(6, tension)}}
-    """
-}
-
 test "the pitch at the limit is rounded down, so that it can be asked for" with scenarios {
   with_tool(() => {
-    drums = "\"drums\": [{even_snare("A", 30_000, limit: 30_000)}]"
+    full = even_snare("A", 30_000, limit: 30_000)
     expected = """
       == A: 600.00 Hz ==
 
@@ -120,20 +106,19 @@ test "the pitch at the limit is rounded down, so that it can be asked for" with 
       A        600.00   refused
 
       """
-    expect run_command("", input: "\{\"snare_pitch\": 600, {drums}}")
+    expect run_command("", input: corps_of([full], `"snare_pitch": 600`))
       == CommandResult { exit_code: 1, stdout: expected }
-    expect run_command("", input: "\{\"snare_pitch\": 555.80, {drums}}").exit_code == 0
+    expect run_command("", input: corps_of([full], `"snare_pitch": 555.80`)).exit_code == 0
   })
 }
 
 test "the nearest pitch is never printed above the pitch at the limit" with scenarios {
   with_tool(() => {
-    jammed = even_snare("Jammed", 30_000, limit: 30_000).replace("345, 100", "300, 92, 14, -21")
-    result = run_command("", input: "\{\"snare_pitch\": 540, \"drums\": [{jammed}]}")
+    jammed = even_snare("Jammed", 30_000, limit: 30_000, per_eighth: [300, 92, 14, -21])
+    result = run_command("", input: corps_of([jammed], `"snare_pitch": 540`))
     expect result.stdout.contains("The nearest was 555.80 Hz.\n")
     expect result.stdout.contains("(0,1)  555.81 ")
-    expect run_command("", input: "\{\"snare_pitch\": 555.80, \"drums\": [{jammed}]}").exit_code
-      == 0
+    expect run_command("", input: corps_of([jammed], `"snare_pitch": 555.80`)).exit_code == 0
   })
 }
 
@@ -162,11 +147,8 @@ test "a head that beats, and can't be turned, isn't told that it needs no turns"
 
 test "turns that leave a head beating come with a warning, and it counts as tuned" with scenarios {
   with_tool(() => {
-    stuck = """
-      \{"name": "Tenor", "kind": "tenor", "pitch": 270, "diameter_inches": 15,
-       "grams_per_square_meter": 300, "limit": 6000,
-       "per_eighth": [200, 0, 0, -10], "tensions": [6000, 5900, 5900, 6000, 5900, 5900]}
-      """
+    tensions = [6000, 5900, 5900, 6000, 5900, 5900]
+    stuck = tenor_entry("Tenor", "270", tensions, per_eighth: [200, 0, 0, -10])
     opening = """
       == Tenor: 270.00 Hz ==
 
@@ -187,11 +169,9 @@ test "turns that leave a head beating come with a warning, and it counts as tune
 
 test "a drum that was tuned, and is entered again, gets no more turns" with scenarios {
   with_tool(() => {
-    file = """
-      \{"snare_pitch": 589, "drums": [\{"name": "Lead", "kind": "snare", "diameter_inches": 14,
-       "grams_per_square_meter": 432, "limit": 40000, "per_eighth": [253, 140], "tensions":
-       [32712, 31772, 33006, 31906, 32757, 32406, 31931, 32941, 31738, 32876, 31953, 32362]}]}
-      """
+    tensions = [32712, 31772, 33006, 31906, 32757, 32406, 31931, 32941, 31738, 32876, 31953, 32362]
+    lead = snare_entry("Lead", tensions, mass: 432, per_eighth: [253, 140])
+    file = corps_of([lead], `"snare_pitch": 589`)
     expected = """
       == Lead: 589.00 Hz ==
 
@@ -216,7 +196,7 @@ test "a drum that was tuned, and is entered again, gets no more turns" with scen
 
 test "notes follow the band's reference" with scenarios {
   with_tool(() => {
-    output = run_command("", input: "\{\"a4_hz\": 480, \"drums\": [{tenor}]}").stdout
+    output = run_command("", input: corps_of([tenor], `"a4_hz": 480`)).stdout
     expect output.starts_with("== Tenor: A3, 240.00 Hz ==")
   })
 }
@@ -224,7 +204,7 @@ test "notes follow the band's reference" with scenarios {
 test "a snare_pitch follows the band's reference, and leaves a tenor its own note" with scenarios {
   with_tool(() => {
     snare = tenor.replace(`"tenor", "pitch": "A3"`, `"snare"`).replace("Tenor", "Snare")
-    file = "\{\"a4_hz\": 480, \"snare_pitch\": \"Bb3\", \"drums\": [{snare}, {tenor}]}"
+    file = corps_of([snare, tenor], `"a4_hz": 480, "snare_pitch": "Bb3"`)
     result = run_command("", input: file)
     expect result.exit_code == 0 and result.stdout.starts_with("== Snare: Bb3, 254.27 Hz ==")
     expect result.stdout.contains("== Tenor: A3, 240.00 Hz ==")
@@ -314,7 +294,7 @@ test "a snare that would lower them by just over a semitone is refused" with sce
 
 test "the snares aren't lowered for a weak one if a jammed one would be refused" with scenarios {
   with_tool(() => {
-    jammed = even_snare("Jammed", 30_000, limit: 30_010).replace("345, 100", "300, 92, 14, -21")
+    jammed = even_snare("Jammed", 30_000, limit: 30_010, per_eighth: [300, 92, 14, -21])
     weak = even_snare("Weak", 28_500, limit: 28_500, mass: 451)
     result = run_command("", input: corps_of([even_snare("A", 30_000), jammed, weak]))
     expect result.stdout.contains(
@@ -335,12 +315,8 @@ test "the snares aren't lowered for a weak one if a jammed one would be refused"
 
 test "a drum with taps is told what each bolt should read" with scenarios {
   with_tool(() => {
-    file = """
-      \{"a4_hz": 480, "drums": [\{"name": "High", "kind": "tenor", "diameter_inches": 15,
-       "grams_per_square_meter": 300, "pitch": "A3",
-       "taps": [383.2, 376.5, 371.9, 377.4, 384.1, 377.8], "tap_limit": 450,
-       "per_eighth": [60, 20, 4]}]}
-      """
+    taps = [383.2, 376.5, 371.9, 377.4, 384.1, 377.8]
+    file = corps_of([tapped_tenor("High", "A3", taps, 450, [60, 20, 4])], `"a4_hz": 480`)
     expected = """
       == High: A3, 240.00 Hz ==
 
@@ -381,12 +357,9 @@ test "a drum with taps is told what each bolt should read" with scenarios {
 
 test "a trial turn gives per_eighth, even from readings beyond the limit" with scenarios {
   with_tool(() => {
-    file = """
-      \{"drums": [\{"name": "Odd", "kind": "tenor", "diameter_inches": 15,
-       "grams_per_square_meter": 300, "pitch": 240, "limit": 4400,
-       "tensions": [4260, 4180, 4290, 4210, 4150, 4230, 4270], "trial": \{"bolt": 1,
-       "eighths": -4, "before": [4502, 4264, 4280, 4211, 4150, 4220, 4350]}}]}
-      """
+    odd = tenor_entry("Odd", "240", [4260, 4180, 4290, 4210, 4150, 4230, 4270], limit: 4400)
+    before = [4502.0, 4264.0, 4280.0, 4211.0, 4150.0, 4220.0, 4350.0]
+    file = corps_of([with_trial(odd, bolt: 1, eighths: -4, before: before)])
     expected = """
       == Odd: 240.00 Hz ==
 
@@ -432,11 +405,10 @@ test "a trial's per_eighth comes first, and gives the same report when it's ente
     with scenarios {
   with_tool(() => {
     // The first head is tuned, the second is refused, and the third is slack in part.
-    (limit, tension) = each(("6000", "3950"), ("4000", "3950"), ("6000", "100"))
+    (limit, tension) = each(("6000", 3950.0), ("4000", 3950.0), ("6000", 100.0))
     given = tenor.replace("6000", limit).replace("3950, 4050", "{tension}, {tension}")
-    before = "[3990, 3880, 3800, {tension}, {tension}, 3880]"
-    trial = "\"trial\": \{\"bolt\": 1, \"eighths\": 1, \"before\": {before}}"
-    tried = given.replace(`"per_eighth": [60, 20]`, trial)
+    before = [3990.0, 3880.0, 3800.0, tension, tension, 3880.0]
+    tried = with_trial(given, bolt: 1, eighths: 1, before: before)
 
     plain = run_command("", input: corps_of([given]))
     heading = "== Tenor: A3, 220.00 Hz ==\n\n"
@@ -450,13 +422,6 @@ test "a trial's per_eighth comes first, and gives the same report when it's ente
 
 test "a drum is tuned by ear, from its taps, a trial turn and its heard pitch" with scenarios {
   with_tool(() => {
-    file = """
-      \{"a4_hz": 480, "drums": [\{"name": "Low", "kind": "tenor", "diameter_inches": 18,
-       "grams_per_square_meter": 300, "pitch": "D3",
-       "taps": [286.4, 281.2, 290.3, 283.9, 282.6, 287.5, 283.1, 280.4], "tap_limit": 340,
-       "heard_hz": 156.3, "trial": \{"bolt": 3, "eighths": 4,
-       "before": [285.9, 278.3, 282.3, 281.0, 282.1, 287.5, 283.3, 280.4]}}]}
-      """
     expected = """
       == Low: D3, 160.18 Hz ==
 
@@ -501,23 +466,23 @@ test "a drum is tuned by ear, from its taps, a trial turn and its heard pitch" w
       Low      160.18    160.24       +0.7          0.19     14
 
       """
-    expect run_command("", input: file) == CommandResult { stdout: expected }
+    expect run_command("", input: by_ear) == CommandResult { stdout: expected }
   })
 }
 
+const snare_a = snare_entry("A", [30200, 30400, 30100, 30300, 30250, 30150])
+const snare_b = snare_entry("B", [32000, 32200, 31900, 32100, 32050, 31950])
+const snare_c = tapped_snare("C", [921.4, 924.0, 919.8, 922.6, 923.1, 920.5], 1020)
+const worn_snare = tapped_snare("Worn", [890.6, 891.2, 890.9, 891.3, 891.0, 890.8], 900)
+const good_snare = snare_entry("Good", [28900, 29100, 28800, 29000, 28950, 28850])
+
 test "the snares' median is that of their corrected pitches" with scenarios {
   with_tool(() => {
-    file = """
-      \{"drums": [\{"name": "A", "kind": "snare", "diameter_inches": 14,
-       "grams_per_square_meter": 450, "limit": 40000, "per_eighth": [300, 110, 30],
-       "tensions": [30200, 30400, 30100, 30300, 30250, 30150], "heard_hz": 557.97},
-       \{"name": "B", "kind": "snare", "diameter_inches": 14, "grams_per_square_meter": 450,
-       "limit": 40000, "per_eighth": [300, 110, 30],
-       "tensions": [32000, 32200, 31900, 32100, 32050, 31950], "heard_hz": 548},
-       \{"name": "C", "kind": "snare", "diameter_inches": 14, "grams_per_square_meter": 450,
-       "tap_limit": 1020, "per_eighth": [300, 110, 30],
-       "taps": [921.4, 924.0, 919.8, 922.6, 923.1, 920.5], "heard_hz": 551.5}]}
-      """
+    file = corps_of([
+      with_heard(snare_a, 557.97),
+      with_heard(snare_b, 548.0),
+      with_heard(snare_c, 551.5),
+    ])
     expected = """
       == A: 551.50 Hz ==
 
@@ -601,23 +566,12 @@ test "the snares' median is that of their corrected pitches" with scenarios {
 
       """
     expect run_command("", input: file) == CommandResult { stdout: expected }
-    expect_rejected(
-      file.replace(`, "heard_hz": 557.97`, ""),
-      `"drums[0].heard_hz": is needed for A, since another snare has it`,
-    )
   })
 }
 
 test "the snares are lowered to a corrected pitch" with scenarios {
   with_tool(() => {
-    file = """
-      \{"drums": [\{"name": "Worn", "kind": "snare", "diameter_inches": 14,
-       "grams_per_square_meter": 450, "tap_limit": 900, "per_eighth": [300, 110, 30],
-       "taps": [890.6, 891.2, 890.9, 891.3, 891.0, 890.8], "heard_hz": 532},
-       \{"name": "Good", "kind": "snare", "diameter_inches": 14,
-       "grams_per_square_meter": 450, "limit": 40000, "per_eighth": [300, 110, 30],
-       "tensions": [28900, 29100, 28800, 29000, 28950, 28850], "heard_hz": 545.84}]}
-      """
+    file = corps_of([with_heard(worn_snare, 532.0), with_heard(good_snare, 545.84)])
     expected = """
       == Worn: 537.39 Hz ==
 
@@ -681,29 +635,18 @@ test "the snares are lowered to a corrected pitch" with scenarios {
 
       """
     expect run_command("", input: file) == CommandResult { stdout: expected }
-    expect_rejected(
-      file.replace(`, "heard_hz": 545.84`, ""),
-      `"drums[1].heard_hz": is needed for Good, since another snare has it`,
-    )
   })
 }
 
 test "snares that were all heard are matched, beside a tenor that wasn't" with scenarios {
   with_tool(() => {
-    file = """
-      \{"drums": [\{"name": "Worn", "kind": "snare", "diameter_inches": 14,
-       "grams_per_square_meter": 450, "tap_limit": 900, "per_eighth": [300, 110, 30],
-       "taps": [890.6, 891.2, 890.9, 891.3, 891.0, 890.8], "heard_hz": 532},
-       \{"name": "Good", "kind": "snare", "diameter_inches": 14,
-       "grams_per_square_meter": 450, "limit": 40000, "per_eighth": [300, 110, 30],
-       "tensions": [28900, 29100, 28800, 29000, 28950, 28850], "heard_hz": 541},
-       \{"name": "Third", "kind": "snare", "diameter_inches": 14,
-       "grams_per_square_meter": 450, "limit": 40000, "per_eighth": [300, 110, 30],
-       "tensions": [32000, 32200, 31900, 32100, 32050, 31950], "heard_hz": 548},
-       \{"name": "High tenor", "kind": "tenor", "pitch": 240, "diameter_inches": 15,
-       "grams_per_square_meter": 300, "limit": 6000, "per_eighth": [60, 20, 4],
-       "tensions": [4300, 4150, 4050, 4170, 4320, 4180, 4020, 4160]}]}
-      """
+    tensions = [4300, 4150, 4050, 4170, 4320, 4180, 4020, 4160]
+    file = corps_of([
+      with_heard(worn_snare, 532.0),
+      with_heard(good_snare, 541.0),
+      with_heard(snare_b.replace(`"B"`, `"Third"`), 548.0),
+      tenor_entry("High tenor", "240", tensions, per_eighth: [60, 20, 4]),
+    ])
     expected = """
       == Worn: 537.39 Hz ==
 
@@ -828,20 +771,28 @@ test "snares that were all heard are matched, beside a tenor that wasn't" with s
   })
 }
 
+test "a file is rejected if just one of its snares wasn't heard" with scenarios {
+  with_tool(() => {
+    expect_rejected(
+      corps_of([snare_a, with_heard(snare_b, 548.0), with_heard(snare_c, 551.5)]),
+      `"drums[0].heard_hz": is needed for A, since another snare has it`,
+    )
+    expect_rejected(
+      corps_of([with_heard(worn_snare, 532.0), good_snare]),
+      `"drums[1].heard_hz": is needed for Good, since another snare has it`,
+    )
+  })
+}
+
 test "refusals give taps and corrected pitches" with scenarios {
   with_tool(() => {
-    file = """
-      \{"snare_pitch": 540, "drums": [\{"name": "Over", "kind": "tenor", "diameter_inches": 15,
-       "grams_per_square_meter": 300, "pitch": 230, "taps": [378.2, 376.5, 383.0, 377.4],
-       "tap_limit": 380, "trial": \{"bolt": 3, "eighths": 2,
-       "before": [378.2, 374.7, 377.6, 375.6]}},
-       \{"name": "Full", "kind": "tenor", "diameter_inches": 15,
-       "grams_per_square_meter": 300, "pitch": 228, "taps": [378.2, 376.5, 380.0, 377.4],
-       "tap_limit": 380, "per_eighth": [60, 20], "heard_hz": 215},
-       \{"name": "Jammed", "kind": "snare", "diameter_inches": 14,
-       "grams_per_square_meter": 450, "limit": 30000, "per_eighth": [300, 110, 30, 0, -9],
-       "tensions": [30000, 30000, 30000, 30000, 30000, 30000, 30000, 30000, 30000, 30000, 30000, 30000]}]}
-      """
+    over = tapped_tenor("Over", "230", [378.2, 376.5, 383.0, 377.4], 380)
+    drums: List<Text> = [
+      with_trial(over, bolt: 3, eighths: 2, before: [378.2, 374.7, 377.6, 375.6]),
+      with_heard(tapped_tenor("Full", "228", [378.2, 376.5, 380.0, 377.4], 380), 215.0),
+      snare_entry("Jammed", [30_000; 12], limit: 30_000, per_eighth: [300, 110, 30, 0, -9]),
+    ]
+    file = corps_of(drums, `"snare_pitch": 540`)
     expected = """
       == Over: 230.00 Hz ==
 
@@ -909,11 +860,7 @@ test "a tap_limit of the taps that a pitch needs ends that refusal, but may leav
 test "a tap that stands for the same tension as the tap_limit isn't beyond it" with scenarios {
   // On this head, taps from 379.991 to 380.035 Hz stand for 4227 N/m.
   (tap, is_beyond) = each((380.03, false), (380.04, true))
-  drum = """
-    \{"name": "Tenor", "kind": "tenor", "pitch": 235, "diameter_inches": 15,
-     "grams_per_square_meter": 300, "tap_limit": 380, "taps": [378.2, 376.5, {tap}, 377.4],
-     "per_eighth": [60, 20]}
-    """
+  drum = tapped_tenor("Tenor", "235", [378.2, 376.5, tap, 377.4], 380)
   with_tool(() => {
     result = run_command("", input: corps_of([drum]))
     expect result.stdout.contains("Refused: bolt 3 is at") == is_beyond
@@ -921,14 +868,11 @@ test "a tap that stands for the same tension as the tap_limit isn't beyond it" w
   })
 }
 
-const high_tenor = """
-  \{"name": "High", "kind": "tenor", "pitch": "A3", "diameter_inches": 15,
-   "grams_per_square_meter": 300, "limit": 6000,
-   "tensions": [4210, 4400, 4190, 4130, 4270, 4160, 4230, 4370], "per_eighth": [60, 20]}
-  """
+const high_tenor = tenor_entry("High", "A3", [4210, 4400, 4190, 4130, 4270, 4160, 4230, 4370])
 
-fn with_come_up(value: Str, drum: Str) -> Text {
-  "\{\"a4_hz\": 480, \"come_up\": {value}, \"drums\": [{drum}]}"
+// Returns a file for a band whose A4 is 480 Hz. `value` is any JSON.
+fn with_come_up(value: Str, drums: [Text]) -> Text {
+  corps_of(drums, "\"a4_hz\": 480, \"come_up\": {value}")
 }
 
 test "with come_up, each loosened bolt ends with an eighth down and an eighth up" with scenarios {
@@ -978,21 +922,14 @@ test "with come_up, each loosened bolt ends with an eighth down and an eighth up
       High     240.00    240.05       +0.3          0.54     17
 
       """
-    expect run_command("", input: with_come_up("true", high_tenor))
+    expect run_command("", input: with_come_up("true", [high_tenor]))
       == CommandResult { stdout: expected }
   })
 }
 
 test "the steps that come up have their taps" with scenarios {
   with_tool(() => {
-    file = """
-      \{"a4_hz": 480, "come_up": true, "drums": [
-       \{"name": "Low", "kind": "tenor", "pitch": "D3", "diameter_inches": 18,
-        "grams_per_square_meter": 300, "tap_limit": 340,
-        "trial": \{"bolt": 3, "eighths": 4,
-        "before": [285.9, 278.3, 282.3, 281.0, 282.1, 287.5, 283.3, 280.4]},
-        "taps": [286.4, 281.2, 290.3, 283.9, 282.6, 287.5, 283.1, 280.4], "heard_hz": 156.3}]}
-      """
+    file = by_ear.replace(`"drums"`, `"come_up": true, "drums"`)
     expected = """
       == Low: D3, 160.18 Hz ==
 
@@ -1047,18 +984,12 @@ test "the steps that come up have their taps" with scenarios {
 
 test "come_up adds nothing to a drum that's only tightened, left alone or refused" with scenarios {
   with_tool(() => {
-    file = """
-      \{"a4_hz": 480, "come_up": true, "drums": [
-       \{"name": "Flat", "kind": "tenor", "pitch": "A3", "diameter_inches": 15,
-        "grams_per_square_meter": 300, "limit": 6000,
-        "tensions": [4050, 4010, 4080, 4040, 4000, 4070], "per_eighth": [60, 20]},
-       \{"name": "Still", "kind": "tenor", "pitch": "A3", "diameter_inches": 15,
-        "grams_per_square_meter": 300, "limit": 6000,
-        "tensions": [4277, 4277, 4277, 4277, 4277, 4277], "per_eighth": [60, 20]},
-       \{"name": "Tight", "kind": "tenor", "pitch": "E4", "diameter_inches": 15,
-        "grams_per_square_meter": 300, "limit": 6000,
-        "tensions": [4200, 4350, 4180, 4260, 4310, 4230], "per_eighth": [60, 20]}]}
-      """
+    drums: List<Text> = [
+      tenor_entry("Flat", "A3", [4050, 4010, 4080, 4040, 4000, 4070]),
+      tenor_entry("Still", "A3", [4277; 6]),
+      tenor_entry("Tight", "E4", [4200, 4350, 4180, 4260, 4310, 4230]),
+    ]
+    file = with_come_up("true", drums)
     expected = """
       == Flat: A3, 240.00 Hz ==
 
@@ -1125,21 +1056,14 @@ test "come_up adds nothing to a drum that's only tightened, left alone or refuse
 
 test "come_up applies to every snare" with scenarios {
   with_tool(() => {
-    file = """
-      \{"come_up": true, "drums": [
-       \{"name": "Lead", "kind": "snare", "diameter_inches": 14, "grams_per_square_meter": 450,
-        "limit": 40000,
-        "tensions": [30100, 29900, 30050, 30200, 29950, 30000, 30150, 29850, 30000, 30100],
-        "per_eighth": [300, 100, 20]},
-       \{"name": "Second", "kind": "snare", "diameter_inches": 14,
-        "grams_per_square_meter": 450, "limit": 40000,
-        "tensions": [31300, 30900, 31150, 30700, 31050, 31250, 30800, 31000, 31400, 31100],
-        "per_eighth": [300, 100, 20]},
-       \{"name": "Third", "kind": "snare", "diameter_inches": 14, "grams_per_square_meter": 450,
-        "limit": 40000,
-        "tensions": [29300, 29650, 29500, 30600, 29400, 29250, 29550, 29700, 29350, 29450],
-        "per_eighth": [300, 100, 20]}]}
-      """
+    snares = [
+      ("Lead", [30100, 29900, 30050, 30200, 29950, 30000, 30150, 29850, 30000, 30100]),
+      ("Second", [31300, 30900, 31150, 30700, 31050, 31250, 30800, 31000, 31400, 31100]),
+      ("Third", [29300, 29650, 29500, 30600, 29400, 29250, 29550, 29700, 29350, 29450]),
+    ]
+    drums =
+      snares.map(((name, tensions)) => snare_entry(name, tensions, per_eighth: [300, 100, 20]))
+    file = corps_of(drums, `"come_up": true`)
     expected = """
       == Lead: 556.09 Hz ==
 
@@ -1261,13 +1185,9 @@ test "come_up applies to every snare" with scenarios {
 
 test "bolts come up on a hoop that rocks, if there's room" with scenarios {
   with_tool(() => {
-    file = """
-      \{"a4_hz": 480, "come_up": true, "drums": [
-       \{"name": "Mid", "kind": "tenor", "pitch": "G3", "diameter_inches": 15,
-        "grams_per_square_meter": 300, "limit": 6000,
-        "tensions": [3560, 3490, 3610, 3420, 3530, 3580, 3450, 3500],
-        "per_eighth": [55, 18, 0, -2, -6]}]}
-      """
+    tensions = [3560, 3490, 3610, 3420, 3530, 3580, 3450, 3500]
+    mid = tenor_entry("Mid", "G3", tensions, per_eighth: [55, 18, 0, -2, -6])
+    file = with_come_up("true", [mid])
     expected = """
       == Mid: G3, 213.82 Hz ==
 
@@ -1322,11 +1242,8 @@ test "bolts come up on a hoop that rocks, if there's room" with scenarios {
 test "a bolt that can't safely come up is named, and the others still come up" with scenarios {
   with_tool(() => {
     // Bolt 1 ends at 4290 N/m, and loosening bolt 4 would add 15 to that.
-    tight = """
-      \{"name": "Tight", "kind": "tenor", "pitch": "A3", "diameter_inches": 15,
-       "grams_per_square_meter": 300, "limit": 4300,
-       "tensions": [4275, 4200, 4260, 4265, 4295, 4200], "per_eighth": [60, 20, 0, -15]}
-      """
+    tensions = [4275, 4200, 4260, 4265, 4295, 4200]
+    tight = tenor_entry("Tight", "A3", tensions, limit: 4300, per_eighth: [60, 20, 0, -15])
     expected = """
       Step  Bolt  Turn
          1     1  loosen  1/8
@@ -1342,14 +1259,14 @@ test "a bolt that can't safely come up is named, and the others still come up" w
       Bolt  Total        N/m now  N/m after
          1  loosen  1/8     4275       4290
       """
-    result = run_command("", input: with_come_up("true", tight))
+    result = run_command("", input: with_come_up("true", [tight]))
     expect result.exit_code == 0 and result.stdout.contains(expected)
   })
 }
 
 test "come_up is false if it's left out" with scenarios {
   with_tool(() => {
-    file = with_come_up("false", high_tenor)
+    file = with_come_up("false", [high_tenor])
     result = run_command("", input: file)
     expect result.stdout.contains("  11     8  loosen  1/8\n\nBolt")
     expect summary_of(result)
@@ -1361,8 +1278,8 @@ test "come_up is false if it's left out" with scenarios {
 test "any come_up but true or false is rejected" with scenarios {
   value = each(`"yes"`, `"true"`, "1", "0", "[]", "\{}")
   with_tool(() => {
-    expect_rejected(with_come_up(value, high_tenor), `"come_up": must be true or false`)
-    expect_rejected(with_come_up("null", high_tenor), `"come_up": is null`)
+    expect_rejected(with_come_up(value, [high_tenor]), `"come_up": must be true or false`)
+    expect_rejected(with_come_up("null", [high_tenor]), `"come_up": is null`)
   })
 }
 
@@ -1432,15 +1349,11 @@ test "a mistake in the file is named, and nothing is printed" with scenarios {
   })
 }
 
-fn heard(drum: Str, hertz: Int) -> Text {
-  drum.replace(`"kind"`, "\"heard_hz\": {hertz}, \"kind\"")
-}
-
 test "a file is rejected if only its lead snare was heard" with scenarios {
   with_tool(() => {
     expect_rejected(
       corps_of([
-        heard(even_snare("Lead", 30_700), 490),
+        with_heard(even_snare("Lead", 30_700), 490.0),
         even_snare("Snare 2", 29_700),
         even_snare("Snare 3", 30_000),
       ]),
@@ -1449,13 +1362,9 @@ test "a file is rejected if only its lead snare was heard" with scenarios {
   })
 }
 
-fn good_and_two_fresh(tension: Int) -> Text {
-  drums = [
-    even_snare("Good", 30_000),
-    even_snare("Fresh 1", tension),
-    even_snare("Fresh 2", tension),
-  ]
-  corps_of(drums.map(drum => drum[..])).replace("345, 100", "900, 330, 90")
+fn good_and_two_fresh(fresh: Int) -> Text {
+  snares = [("Good", 30_000), ("Fresh 1", fresh), ("Fresh 2", fresh)]
+  corps_of(snares.map(((name, tension)) => even_snare(name, tension, per_eighth: [900, 330, 90])))
 }
 
 test "a file is rejected if fresh heads would bring a good snare down over 600 cents"
@@ -1555,12 +1464,8 @@ test "a good snare still comes down to a median that's just within 600 cents" wi
 
 test "a trial in which tightening lowered the bolt is rejected" with scenarios {
   with_tool(() => {
-    file = """
-      \{"drums": [\{"name": "Wrong way", "kind": "tenor", "diameter_inches": 15,
-       "grams_per_square_meter": 300, "pitch": 240, "taps": [378.2, 376.5, 371.0, 377.4],
-       "tap_limit": 450, "trial": \{"bolt": 3, "eighths": 4,
-       "before": [378.2, 380.1, 381.6, 381.0]}}]}
-      """
+    drum = tapped_tenor("Wrong way", "240", [378.2, 376.5, 371.0, 377.4], 450)
+    file = corps_of([with_trial(drum, bolt: 3, eighths: 4, before: [378.2, 380.1, 381.6, 381.0])])
     expect_rejected(
       file,
       `"drums[0].trial": gives per_eighth [-58, -20], which must begin with a number from 1 to `
@@ -1571,11 +1476,8 @@ test "a trial in which tightening lowered the bolt is rejected" with scenarios {
 
 test "an overtone that's given as the pitch is rejected" with scenarios {
   with_tool(() => {
-    file = """
-      \{"drums": [\{"name": "Overtone", "kind": "tenor", "diameter_inches": 15,
-       "grams_per_square_meter": 300, "pitch": 240, "taps": [378.2, 376.5, 379.0, 377.4],
-       "tap_limit": 450, "per_eighth": [60, 20], "heard_hz": 378}]}
-      """
+    drum = tapped_tenor("Overtone", "240", [378.2, 376.5, 379.0, 377.4], 450)
+    file = corps_of([with_heard(drum, 378.0)])
     expect_rejected(
       file,
       `"drums[0].heard_hz": must be 0.5 to 1.25 times the model's pitch now, which is 237.08 Hz. `
@@ -1596,7 +1498,7 @@ table Ranged | from: Str | path: Str                         | low: Int | high: 
 }
 
 fn Ranged.run_with(self, value: Int) -> CommandResult {
-  file = "\{\"a4_hz\": 440, \"drums\": [{tenor}]}"
+  file = corps_of([tenor], `"a4_hz": 440`)
   run_command("", input: file.replace(@from, "{value}"))
 }
 
