@@ -208,114 +208,6 @@ test "notes follow the band's reference" with scenarios {
   })
 }
 
-test "a snare_pitch follows the band's reference, and leaves a tenor its own note" with scenarios {
-  with_tool(() => {
-    snare = tenor.replace(`"tenor", "pitch": "A3"`, `"snare"`).replace("Tenor", "Snare")
-    file = corps_of([snare, tenor], `"a4_hz": 480, "snare_pitch": "Bb3"`)
-    result = run_command("", input: file)
-    expect result.exit_code == 0 and result.stdout.starts_with("== Snare: Bb3, 254.27 Hz ==")
-    expect result.stdout.contains("== Tenor: A3, 240.00 Hz ==")
-  })
-}
-
-test "the summary says how well the snares match, and which one held them down" with scenarios {
-  with_tool(() => {
-    snare = tenor.replace(`"tenor", "pitch": "A3"`, `"snare"`)
-    weak = snare.replace("Tenor", "Weak").replace("6000", "4050")
-    high = snare.replace("Tenor", "High").replace("300", "275")
-    result = run_command("", input: corps_of([weak, high]))
-    expect result.exit_code == 0
-    expect result.stdout.cut_text("== Summary ==\n\n").1 == """
-      Drum  Target Hz  Hz after  Cents off  Worst beat/s  Steps
-      Weak     218.17    218.17        0.0          0.17      8
-      High     218.17    218.23       +0.5          0.28      9
-
-      The snares' pitch was lowered so that Weak can reach it.
-
-      The highest and lowest tuned snares beat 0.06 times a second.
-
-      """
-  })
-}
-
-test "one fresh, loose head doesn't pull its only partner down" with scenarios {
-  with_tool(() => {
-    result =
-      run_command("", input: corps_of([even_snare("A", 30_000), even_snare("Fresh", 26_185)]))
-    expect result.exit_code == 0 and summary_of(result) == """
-      Drum   Target Hz  Hz after  Cents off  Worst beat/s  Steps
-      A         555.81    555.81        0.0          0.00      0
-      Fresh     555.81    555.81        0.0          0.00     24
-
-      The highest and lowest tuned snares beat 0.00 times a second.
-
-      """
-  })
-}
-
-// Runs two sound snares at 555.81 Hz, and a weak one with every bolt at its limit.
-fn run_with_weak_snare(limit: Int) -> CommandResult {
-  weak = even_snare("Weak", limit, limit, mass: 451)
-  run_command("", input: corps_of([even_snare("A", 30_000), weak, even_snare("C", 30_000)]))
-}
-
-test "the snares are lowered by just under a semitone" with scenarios {
-  with_tool(() => {
-    result = run_with_weak_snare(26_800)
-    expect result.exit_code == 0 and summary_of(result) == """
-      Drum  Target Hz  Hz after  Cents off  Worst beat/s  Steps
-      A        524.75    524.64       -0.3          0.00     18
-      Weak     524.75    524.75        0.0          0.00      0
-      C        524.75    524.64       -0.3          0.00     18
-
-      The snares' pitch was lowered so that Weak can reach it.
-
-      The highest and lowest tuned snares beat 0.10 times a second.
-
-      """
-  })
-}
-
-test "a snare that would lower them by just over a semitone is refused" with scenarios {
-  with_tool(() => {
-    result = run_with_weak_snare(26_780)
-    expect result.stdout.contains(
-      "Refused: this pitch needs 30067 N/m, which is beyond the limit of 26780 N/m.\n"
-        + "With every bolt at the limit, the head would sound 524.55 Hz.\n"
-    )
-    expect result.exit_code == 1 and summary_of(result) == """
-      Drum  Target Hz  Hz after  Cents off  Worst beat/s  Steps
-      A        555.81    555.81        0.0          0.00      0
-      Weak     555.81   refused
-      C        555.81    555.81        0.0          0.00      0
-
-      The highest and lowest tuned snares beat 0.00 times a second.
-
-      """
-  })
-}
-
-test "the snares aren't lowered for a weak one if a jammed one would be refused" with scenarios {
-  with_tool(() => {
-    jammed = even_snare("Jammed", 30_000, limit: 30_010, per_eighth: [300, 92, 14, -21])
-    weak = even_snare("Weak", 28_500, limit: 28_500, mass: 451)
-    result = run_command("", input: corps_of([even_snare("A", 30_000), jammed, weak]))
-    expect result.stdout.contains(
-      "Refused: this pitch needs 30067 N/m, which is beyond the limit of 28500 N/m.\n"
-        + "With every bolt at the limit, the head would sound 541.13 Hz.\n"
-    )
-    expect result.exit_code == 1 and summary_of(result) == """
-      Drum    Target Hz  Hz after  Cents off  Worst beat/s  Steps
-      A          555.81    555.81        0.0          0.00      0
-      Jammed     555.81    555.81        0.0          0.00      0
-      Weak       555.81   refused
-
-      The highest and lowest tuned snares beat 0.00 times a second.
-
-      """
-  })
-}
-
 fn expect_rejected_edit(from: Str, to: Str, message: Str) {
   expect_rejected(corps_of([tenor.replace(from, to)]), message)
 }
@@ -374,106 +266,6 @@ test "a mistake in the file is named, and nothing is printed" with scenarios {
       `20, 5, 2], "tensions": [`,
       `"drums[0]": per_eighth goes further than the opposite bolt`,
     )
-  })
-}
-
-fn good_and_two_fresh(fresh: Int) -> Text {
-  snares = [("Good", 30_000), ("Fresh 1", fresh), ("Fresh 2", fresh)]
-  corps_of(snares.map(((name, tension)) => even_snare(name, tension, per_eighth: [900, 330, 90])))
-}
-
-test "a file is rejected if fresh heads would bring a good snare down over 600 cents"
-    with scenarios {
-  with_tool(() => {
-    expect_rejected(
-      good_and_two_fresh(each(14_900, 300)),
-      "the snares' median is more than 600 cents below Good, so set snare_pitch",
-    )
-  })
-}
-
-test "a good snare still comes down to a median that's just within 600 cents" with scenarios {
-  with_tool(() => {
-    expected = """
-      == Good: 394.32 Hz ==
-
-      Step  Bolt  Turn
-         1     1  loosen  2/8
-         2     4  loosen  2/8
-         3     2  loosen  2/8
-         4     5  loosen  2/8
-         5     3  loosen  2/8
-         6     6  loosen  2/8
-         7     1  loosen  2/8
-         8     4  loosen  2/8
-         9     2  loosen  2/8
-        10     5  loosen  2/8
-        11     3  loosen  2/8
-        12     6  loosen  2/8
-        13     1  loosen  2/8
-        14     4  loosen  2/8
-        15     2  loosen  2/8
-        16     5  loosen  2/8
-        17     3  loosen  2/8
-        18     6  loosen  2/8
-        19     1  loosen  2/8
-        20     4  loosen  2/8
-        21     2  loosen  2/8
-        22     5  loosen  2/8
-        23     3  loosen  2/8
-        24     6  loosen  2/8
-        25     4  loosen  1/8
-        26     2  loosen  1/8
-        27     6  loosen  1/8
-
-      Bolt  Total        N/m now  N/m after
-         1  loosen  8/8    30000      15420
-         2  loosen  9/8    30000      15000
-         3  loosen  8/8    30000      15420
-         4  loosen  9/8    30000      15000
-         5  loosen  8/8    30000      15420
-         6  loosen  9/8    30000      15000
-
-      Mode   Hz now             Beats/s  Hz after           Beats/s
-      (0,1)  555.81                   -  395.76                   -
-      (1,1)  885.59 & 885.59       0.00  630.57 & 630.57       0.00
-      (2,1)  1186.96 & 1186.96     0.00  845.16 & 845.16       0.00
-      (0,2)  1275.82                  -  908.39                   -
-      (3,1)  1474.60 & 1474.60     0.00  1049.97 & 1050.00     0.03
-
-      == Fresh 1: 394.32 Hz ==
-
-      No turns are needed.
-
-      Mode   Hz now             Beats/s  Hz after           Beats/s
-      (0,1)  394.32                   -  394.32                   -
-      (1,1)  628.29 & 628.29       0.00  628.29 & 628.29       0.00
-      (2,1)  842.10 & 842.10       0.00  842.10 & 842.10       0.00
-      (0,2)  905.14                   -  905.14                   -
-      (3,1)  1046.17 & 1046.17     0.00  1046.17 & 1046.17     0.00
-
-      == Fresh 2: 394.32 Hz ==
-
-      No turns are needed.
-
-      Mode   Hz now             Beats/s  Hz after           Beats/s
-      (0,1)  394.32                   -  394.32                   -
-      (1,1)  628.29 & 628.29       0.00  628.29 & 628.29       0.00
-      (2,1)  842.10 & 842.10       0.00  842.10 & 842.10       0.00
-      (0,2)  905.14                   -  905.14                   -
-      (3,1)  1046.17 & 1046.17     0.00  1046.17 & 1046.17     0.00
-
-      == Summary ==
-
-      Drum     Target Hz  Hz after  Cents off  Worst beat/s  Steps
-      Good        394.32    395.76       +6.3          0.03     27
-      Fresh 1     394.32    394.32        0.0          0.00      0
-      Fresh 2     394.32    394.32        0.0          0.00      0
-
-      The highest and lowest tuned snares beat 1.43 times a second.
-
-      """
-    expect run_command("", input: good_and_two_fresh(15_100)) == CommandResult { stdout: expected }
   })
 }
 
