@@ -15,6 +15,8 @@ pub const tenor = """
    "per_eighth": [60, 20], "tensions": [4050, 3900, 3800, 3950, 4050, 3900]}
   """
 
+pub const snare_a = snare_entry("A", [30200, 30400, 30100, 30300, 30250, 30150])
+
 // A 14 inch snare. At 30,000 N/m and 450 g/m², it sounds a hair under 555.81 Hz.
 pub fn snare_entry(
   name: Str,

@@ -376,10 +376,15 @@ test "bolts come up on a hoop that rocks, if there's room" with scenarios {
 
 test "a bolt that can't safely come up is named, and the others still come up" with scenarios {
   with_tool(() => {
-    // Bolt 1 ends at 4290 N/m, and loosening bolt 4 would add 15 to that.
+    // Bolt 1 of the first ends at 4290 N/m, and loosening bolt 4 would add 15 to that. Either of
+    // the second's extra eighths would overstress it.
     tensions = [4275, 4200, 4260, 4265, 4295, 4200]
-    tight = tenor_entry("Tight", "A3", tensions, limit: 4300, per_eighth: [60, 20, 0, -15])
+    rocking = tenor_entry("Rocking", "A3", tensions, limit: 4300, per_eighth: [60, 20, 0, -15])
+    full = tenor_entry("Full", "209.3", [3332; 8], limit: 3332, per_eighth: [145, 56, 23, 7])
+    file = with_come_up("true", [rocking, full])
     expected = """
+      == Rocking: A3, 240.00 Hz ==
+
       Step  Bolt  Turn
          1     1  loosen  1/8
          2     4  loosen  1/8
@@ -393,9 +398,53 @@ test "a bolt that can't safely come up is named, and the others still come up" w
 
       Bolt  Total        N/m now  N/m after
          1  loosen  1/8     4275       4290
+         2  tighten 1/8     4200       4260
+         3  tighten 1/8     4260       4290
+         4  loosen  1/8     4265       4240
+         5  leave           4295       4300
+         6  tighten 2/8     4200       4285
+
+      Mode   Hz now           Beats/s  Hz after         Beats/s
+      (0,1)  239.11                 -  239.91                 -
+      (1,1)  380.62 & 381.34     0.72  382.05 & 382.46     0.41
+      (2,1)  510.57 & 510.67     0.11  512.30 & 512.36     0.06
+      (0,2)  548.86                 -  550.69                 -
+      (3,1)  634.36 & 634.37     0.00  636.49 & 636.49     0.00
+
+      == Full: 209.30 Hz ==
+
+      Step  Bolt  Turn
+         1     1  loosen  1/8
+         2     3  loosen  1/8
+
+      Bolt 1 can't come up: another eighth down would leave a bolt slack or beyond the limit.
+      Bolt 3 can't come up: another eighth down would leave a bolt slack or beyond the limit.
+
+      Bolt  Total        N/m now  N/m after
+         1  loosen  1/8     3332       3164
+         2  leave           3332       3220
+         3  loosen  1/8     3332       3164
+         4  leave           3332       3269
+         5  leave           3332       3309
+         6  leave           3332       3318
+         7  leave           3332       3309
+         8  leave           3332       3269
+
+      Mode   Hz now           Beats/s  Hz after         Beats/s
+      (0,1)  211.74                 -  209.18                 -
+      (1,1)  337.37 & 337.37     0.00  333.26 & 333.30     0.04
+      (2,1)  452.18 & 452.18     0.00  446.46 & 446.88     0.42
+      (0,2)  486.03                 -  480.16                 -
+      (3,1)  561.76 & 561.76     0.00  554.87 & 554.89     0.01
+
+      == Summary ==
+
+      Drum     Target Hz  Hz after  Cents off  Worst beat/s  Steps
+      Rocking     240.00    239.91       -0.7          0.41      7
+      Full        209.30    209.18       -1.0          0.42      2
+
       """
-    result = run_command("", input: with_come_up("true", [tight]))
-    expect result.exit_code == 0 and result.stdout.contains(expected)
+    expect run_command("", input: file) == CommandResult { stdout: expected }
   })
 }
 

@@ -1,9 +1,10 @@
 // How the command matches snares by the pitches that were heard.
 import server/scenarios { CommandResult, run_command }
 import ../main { expect_rejected, with_tool }
-import ../sample_files { corps_of, even_snare, snare_entry, tapped_snare, tenor_entry, with_heard }
+import ../sample_files {
+  corps_of, even_snare, snare_a, snare_entry, tapped_snare, tenor_entry, with_heard,
+}
 
-const snare_a = snare_entry("A", [30200, 30400, 30100, 30300, 30250, 30150])
 const snare_b = snare_entry("B", [32000, 32200, 31900, 32100, 32050, 31950])
 const snare_c = tapped_snare("C", [921.4, 924.0, 919.8, 922.6, 923.1, 920.5], 1020)
 const worn_snare = tapped_snare("Worn", [890.6, 891.2, 890.9, 891.3, 891.0, 890.8], 900)
@@ -326,6 +327,19 @@ test "a file is rejected if only its lead snare was heard" with scenarios {
         even_snare("Snare 3", 30_000),
       ]),
       `"drums[1].heard_hz": is needed for Snare 2, since another snare has it`,
+    )
+  })
+}
+
+test "a missing heard_hz is reported before a median that's far below a snare" with scenarios {
+  with_tool(() => {
+    expect_rejected(
+      corps_of([
+        with_heard(snare_entry("Good", [30_000; 6]), 540.0),
+        snare_entry("Fresh 1", [300; 6]),
+        snare_entry("Fresh 2", [300; 6]),
+      ]),
+      `"drums[1].heard_hz": is needed for Fresh 1, since another snare has it`,
     )
   })
 }

@@ -1,7 +1,7 @@
 // A file with a mistake is rejected whole, and the message names the mistake.
 import server/scenarios { CommandResult, run_command }
 import ../main { expect_rejected, with_tool }
-import ../sample_files { corps_of, tenor }
+import ../sample_files { corps_of, tenor, tenor_entry }
 
 fn expect_rejected_edit(from: Str, to: Str, message: Str) {
   expect_rejected(corps_of([tenor.replace(from, to)]), message)
@@ -60,6 +60,18 @@ test "a mistake in the file is named, and nothing is printed" with scenarios {
       `20], "tensions": [4050, `,
       `20, 5, 2], "tensions": [`,
       `"drums[0]": per_eighth goes further than the opposite bolt`,
+    )
+  })
+}
+
+test "two different drums can't have names that differ only in case" with scenarios {
+  with_tool(() => {
+    expect_rejected(
+      corps_of([
+        tenor_entry("Tenor", "A3", [4200, 4250, 4180, 4230]),
+        tenor_entry("TENOR", "G3", [3300, 3350, 3280, 3330]),
+      ]),
+      "the file must give each drum a different name",
     )
   })
 }

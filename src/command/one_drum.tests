@@ -1,4 +1,4 @@
-// What the command tells a drum that's left alone, left beating or refused.
+// What the command tells a drum that's hard to tune, left alone, left beating or refused.
 import server/scenarios { CommandResult, run_command }
 import ../main { summary_of, with_tool }
 import ../sample_files { corps_of, even_snare, snare_entry, tenor, tenor_entry }
@@ -15,6 +15,122 @@ test "a head that's slack in part has tones only after its turns" with scenarios
     result = run_command("", input: corps_of([tenor.replace("4050, 3900, 3800", "100, 100, 100")]))
     expect result.exit_code == 0 and result.stdout.contains("part of it is slack")
     expect result.stdout.contains("Mode   Hz after")
+  })
+}
+
+test "a head that's slack in part is told so, and gets its steps" with scenarios {
+  with_tool(() => {
+    tensions = [3000, 3000, 3000, 300, 300, 300]
+    file = corps_of([tenor_entry("New head", "200", tensions, 7000, per_eighth: [200, 70, 15])])
+    expected = """
+      == New head: 200.00 Hz ==
+
+      The head is so uneven that part of it is slack, so it has no clear tones now.
+
+      Step  Bolt  Turn
+         1     1  loosen  2/8
+         2     4  tighten 2/8
+         3     2  tighten 1/8
+         4     5  tighten 2/8
+         5     3  loosen  2/8
+         6     6  tighten 2/8
+         7     1  loosen  2/8
+         8     4  tighten 2/8
+         9     5  tighten 2/8
+        10     3  loosen  2/8
+        11     6  tighten 2/8
+        12     1  loosen  1/8
+        13     4  tighten 2/8
+        14     5  tighten 2/8
+        15     3  loosen  1/8
+        16     6  tighten 2/8
+        17     4  tighten 2/8
+        18     6  tighten 2/8
+        19     4  tighten 2/8
+        20     6  tighten 2/8
+        21     4  tighten 2/8
+        22     6  tighten 2/8
+
+      Bolt  Total         N/m now  N/m after
+         1  loosen  5/8      3000       2925
+         2  tighten 1/8      3000       2860
+         3  loosen  5/8      3000       2925
+         4  tighten 12/8      300       2965
+         5  tighten 6/8       300       3030
+         6  tighten 12/8      300       2965
+
+      Mode   Hz after         Beats/s
+      (0,1)  199.04                 -
+      (1,1)  317.12 & 317.13     0.01
+      (2,1)  425.01 & 425.02     0.01
+      (0,2)  456.89                 -
+      (3,1)  527.98 & 527.99     0.00
+
+      == Summary ==
+
+      Drum      Target Hz  Hz after  Cents off  Worst beat/s  Steps
+      New head     200.00    199.04       -8.3          0.01     22
+
+      """
+    expect run_command("", input: file) == CommandResult { stdout: expected }
+  })
+}
+
+test "a head that passes would overstress gets its steps in another order" with scenarios {
+  with_tool(() => {
+    tensions = [36000, 36100, 35900, 36050, 35950, 30000]
+    drum = snare_entry("One loose", tensions, per_eighth: [400, 150, 40])
+    file = corps_of([drum], `"snare_pitch": 632`)
+    expected = """
+      == One loose: 632.00 Hz ==
+
+      Step  Bolt  Turn
+         1     6  tighten 2/8
+         2     3  tighten 2/8
+         3     6  tighten 2/8
+         4     5  loosen  2/8
+         5     6  tighten 2/8
+         6     4  tighten 2/8
+         7     6  tighten 2/8
+         8     6  tighten 2/8
+         9     2  tighten 2/8
+        10     1  loosen  2/8
+        11     6  tighten 2/8
+        12     6  tighten 2/8
+        13     3  tighten 2/8
+        14     6  tighten 2/8
+        15     6  tighten 2/8
+        16     3  tighten 2/8
+        17     5  loosen  1/8
+        18     6  tighten 2/8
+        19     1  loosen  1/8
+        20     6  tighten 2/8
+        21     2  tighten 1/8
+        22     4  tighten 1/8
+        23     6  tighten 1/8
+
+      Bolt  Total         N/m now  N/m after
+         1  loosen  3/8     36000      38820
+         2  tighten 3/8     36100      38790
+         3  tighten 6/8     35900      38960
+         4  tighten 3/8     36050      38740
+         5  loosen  3/8     35950      38770
+         6  tighten 23/8    30000      38540
+
+      Mode   Hz now             Beats/s  Hz after           Beats/s
+      (0,1)  599.95                   -  631.85                   -
+      (1,1)  945.70 & 965.50      19.80  1006.66 & 1006.84     0.18
+      (2,1)  1275.58 & 1281.70     6.11  1349.33 & 1349.35     0.03
+      (0,2)  1380.31                  -  1450.35                  -
+      (3,1)  1588.20 & 1589.09     0.88  1676.33 & 1676.33     0.00
+
+      == Summary ==
+
+      Drum       Target Hz  Hz after  Cents off  Worst beat/s  Steps
+      One loose     632.00    631.85       -0.4          0.18     23
+
+      """
+    expect run_command("", input: file) == CommandResult { stdout: expected }
   })
 }
 
@@ -112,6 +228,34 @@ test "a refused drum gets a reason and no turns, and the others still get theirs
       "no way was found to reach this pitch in whole eighths, with the head taut\n"
         + "and every bolt within the limit of 4095 N/m. The nearest was 219.07 Hz.",
     )
+  })
+}
+
+test "a pitch that would overstress the head is refused, with the nearest that wouldn't"
+    with scenarios {
+  with_tool(() => {
+    stiff = tenor_entry("Stiff", "224", [3000, 2600, 2600], limit: 4000, per_eighth: [10, 10])
+    file = corps_of([stiff])
+    expected = """
+      == Stiff: 224.00 Hz ==
+
+      Refused: no way was found to reach this pitch in whole eighths, with the head taut
+      and every bolt within the limit of 4000 N/m. The nearest was 220.06 Hz.
+
+      Mode   Hz now           Beats/s
+      (0,1)  191.58                 -
+      (1,1)  303.81 & 306.44     2.64
+      (2,1)  408.53 & 408.67     0.14
+      (0,2)  440.02                 -
+      (3,1)  507.39 & 507.39     0.01
+
+      == Summary ==
+
+      Drum   Target Hz  Hz after  Cents off  Worst beat/s  Steps
+      Stiff     224.00   refused
+
+      """
+    expect run_command("", input: file) == CommandResult { exit_code: 1, stdout: expected }
   })
 }
 
