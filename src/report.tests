@@ -1,12 +1,18 @@
-// These tests follow the printed steps as a tuner would, with their own arithmetic, and compare
-// what happens with what the report promised.
+// These tests check what's printed for drawn drums, mostly by following its steps.
 import math { pi }
 import random
-import ./corps { Corps, Name, Taps }
-import ./head { Tension }
-import ./membrane { Correction, Membrane, Tone }
+import ./corps { Corps, Taps }
+import ./drawn_drums {
+  random_drums, random_snare, share_of_median, whole, with_heard_pitch, with_taps,
+}
+import ./head { Change, Tension }
+import ./membrane { Correction, Tone }
 import ./peak
 import ./pitch { Hertz, Pitch }
+import ./plain_drum {
+  fastest_beat, head_error, interval, is_overtightened, mean, snares_median, sound_of,
+  textbook_pitch, textbook_tap, turn_bolt,
+}
 import ./plain_membrane { Gauge }
 
 type Wobble = Int where -500 <= it <= 500
@@ -34,20 +40,6 @@ fn eighths(words: [Text]) -> Int {
   expect words[0] == "tighten" or words[0] == "loosen"
   count = number(words[1].strip_suffix("/8") else panic("a turn is in eighths"))
   if words[0] == "tighten" { count } else { -count }
-}
-
-fn turn_bolt(drum: Drum, edit tensions: List<Int>, bolt: Int, amount: Int) {
-  count = tensions.size
-  for distance, change in drum.per_eighth {
-    for other in Set.of([(bolt + distance) % count, (bolt + count - distance) % count]) {
-      tensions[other] += amount * change
-    }
-  }
-}
-
-fn textbook_tap(drum: Drum, tension: F64) -> F64 {
-  speed = (1000.0 * tension / drum.grams_per_square_meter).sqrt()
-  3.831705970207512 * speed / (pi * 0.0254 * drum.diameter_inches)
 }
 
 // Returns how a tension should be printed for this drum.
@@ -92,18 +84,6 @@ fn follow_steps(drum: Drum, report: Str) -> List<Int> {
   }
 
   tensions
-}
-
-fn sound_of(drum: Drum, tensions: [Int]) -> Sound {
-  model = Membrane { diameter: drum.diameter_inches, density: drum.grams_per_square_meter }
-  var sound = model.sound(tensions) else panic("the head is taut")
-  sound.tones[0].low *= pitch_factor(drum)
-  sound.tones[0].high *= pitch_factor(drum)
-  sound
-}
-
-fn pitch_factor(drum: Drum) -> F64 {
-  if drum.correction is some(correction) { correction.heard / correction.model } else { 1.0 }
 }
 
 // Checks the whole table of tones, which has two columns for each of these sounds.
@@ -157,26 +137,7 @@ test "the printed steps are safe, add up, and give the printed tones" (
   expect ((sound.pitch() / F64(target)).powi(2) - 1.0).abs() * needed < 146.0 / 6.0 + 0.01
 }
 
-fn textbook_pitch(drum: Drum, tension: F64) -> F64 {
-  speed = (1000.0 * tension / drum.grams_per_square_meter).sqrt()
-  pitch_factor(drum) * 2.404825557695773 * speed / (pi * 0.0254 * drum.diameter_inches)
-}
-
-fn mean(values: [Int]) -> F64 { F64(values.sum()) / F64(values.size) }
-
-fn interval(upper: F64, lower: F64) -> F64 { 1200.0 * (upper / lower).log2() }
-
 fn decimal(word: Str) -> F64 { word.to_float() else panic("not a number: {word}") }
-
-fn is_overtightened(drum: Drum) -> Bool { drum.tensions.any(tension => tension > drum.limit) }
-
-fn fastest_beat(sound: Sound) -> F64 {
-  sound.tones.map(tone => tone.high - tone.low).max() else panic("there are tones")
-}
-
-fn head_error(sound: Sound, target: F64) -> F64 {
-  fastest_beat(sound) + (sound.tones[0].low - target).abs()
-}
 
 // Checks one drum's section and its row of the summary. Returns its new pitch, unless it's refused.
 fn follow_drum(drum: Drum, target: F64, section: Str, summary: [Text]) -> F64? {
@@ -223,17 +184,6 @@ fn follow_drum(drum: Drum, target: F64, section: Str, summary: [Text]) -> F64? {
   reached
 }
 
-// The median of the snares that have a say, each taken at its mean tension.
-fn snares_median(band: Corps) -> F64 {
-  var pitches = band.drums
-    .filter(drum => drum.kind is :snare and not is_overtightened(drum))
-    .map(drum => textbook_pitch(drum, mean(drum.tensions)))
-    .sorted_by(pitch => pitch)
-  while pitches.size > 2 { pitches = copy pitches[1..pitches.size - 1] }
-  if pitches is [lower, higher] and interval(higher, lower) > 100.0 { return higher }
-  (pitches[0] + pitches[pitches.size - 1]) / 2.0
-}
-
 data Followed { refused: List<Text> = [], lowered_for: Text? = none }
 
 // Checks the whole report for a corps whose pitches are in Hz, and whose names are single words.
@@ -274,46 +224,6 @@ fn follow_corps(band: Corps) -> Followed {
 
   if weakest is some(weak) { followed.lowered_for = Text(weak.name) }
   followed
-}
-
-// An uneven snare near a pitch, with its own size, mass and bolts. Its limit is some way above its
-// tightest bolt, and `room` says how far, as a share of the tension.
-fn random_snare(edit rng: random.Rng, name: Name, pitch: Int, room: F64 = 0.6) -> Drum {
-  (count, own) = (rng.between(3, 10), rng.between(100, 400))
-  spread: List<Int> = [own, rng.below(own / 3), rng.below(own / 10)]
-  var drum = Drum {
-    name,
-    kind: :snare,
-    diameter_inches: F64(rng.between(12, 15)),
-    grams_per_square_meter: F64(rng.between(380, 500)),
-    limit: 1,
-    tensions: List.filled(count, 1),
-    per_eighth: spread.first_items(count / 2 + 1).map(change => head.Change(change)),
-    pitch: none,
-  }
-
-  tension = (F64(pitch) / textbook_pitch(drum, 1.0)).powi(2)
-  drum.tensions = List.filled_by(count, _ => whole(tension) + rng.between(-400, 400))
-  drum.limit = (drum.tensions.max() else panic("there are bolts")) + whole(room * tension)
-  drum
-}
-
-fn whole(amount: F64) -> Int {
-  amount.round().to_int() else panic("the amount is a tension")
-}
-
-// Three snares near 550 Hz, and a tenor among them that has a long way to go.
-fn random_drums(edit rng: random.Rng) -> List<Drum> {
-  names: List<Name> = ["First", "Second", "Third"]
-  var drums = names.map(name => random_snare(edit rng, name, rng.between(530, 570)))
-  tenor = Drum { ..random_snare(edit rng, "Tenor", 450), kind: :tenor, pitch: :hertz(300.0) }
-  drums.insert(rng.below(4), tenor)
-  drums
-}
-
-// Returns a pitch that's some share of these snares' median.
-fn share_of_median(drums: [Drum], share: F64) -> Int {
-  whole(share * snares_median(Corps { snare_pitch: none, drums: copy drums }))
 }
 
 test "every drum's steps bring it to its pitch, and the snares to their median" (seed: u16) {
@@ -417,17 +327,6 @@ test "steps come with a warning exactly when the worst beat prints as more than 
   expect describe_turns(beating, drum) == expected
 }
 
-// Returns the same drum with taps, each somewhere among those that stand for its tension.
-fn with_taps(drum: Drum, edit rng: random.Rng) -> Drum {
-  var figures = List<Hertz>()
-  for tension in drum.tensions + [drum.limit] {
-    figures.push(textbook_tap(drum, F64(tension) + 0.01 + 0.98 * rng.float()))
-  }
-
-  limit = figures.pop() else panic("the limit is last")
-  Drum { ..drum, taps: Taps { now: figures, limit } }
-}
-
 test "the printed taps are those of the steps so far, and none passes the tap_limit" (seed: u16) {
   var rng = random.new(seed), drums = random_drums(edit rng)
   weak = share_of_median(drums, 0.958)
@@ -472,14 +371,6 @@ test "the taps that a pitch is said to need are the lowest tap_limit that ends t
   tap_limit = Hertz(decimal(rest.cut(' ').0) - shortfall)
   limit = drum.membrane().tap_tension(tap_limit) else panic("the limit is in range")
   expect printed_at(Drum { ..drum, limit }, pitch).contains("this pitch needs") == (shortfall > 0.0)
-}
-
-// Returns a drum that's heard at this one's pitch, though the model gives it another.
-fn with_heard_pitch(drum: Drum, edit rng: random.Rng) -> Drum {
-  factor = 0.51 + 0.73 * rng.float()
-  other = Drum { ..drum, grams_per_square_meter: drum.grams_per_square_meter * factor * factor }
-  (heard, model) = (sound_of(drum, drum.tensions).pitch(), sound_of(other, drum.tensions).pitch())
-  Drum { ..other, correction: Correction { heard, model } }
 }
 
 test "every promise about pitch holds for the corrected pitch" (seed: u16) {
@@ -614,7 +505,7 @@ fn usual_snare(tensions: [Int], per_eighth: [Int], limit: Int = 40_000) -> Drum 
     grams_per_square_meter: 450.0,
     limit,
     tensions: tensions.map(tension => Tension(tension)),
-    per_eighth: per_eighth.map(change => head.Change(change)),
+    per_eighth: per_eighth.map(change => Change(change)),
     pitch: none,
   }
 }
