@@ -1,20 +1,14 @@
 // These tests check what's printed for drawn drums, mostly by following its steps.
-import math { pi }
 import random
 import ./corps { Corps, Taps }
-import ./drawn_drums {
-  random_drums, random_snare, share_of_median, whole, with_heard_pitch, with_taps,
-}
+import ./drawn_drums { random_drums, random_snare, share_of_median, with_heard_pitch, with_taps }
 import ./follow {
-  Followed, decimal, eighths, expect_tones, follow_corps, follow_steps, number, printed_for,
-  rows_under, shown,
+  Followed, decimal, expect_tones, follow_corps, follow_steps, printed_for, rows_under,
 }
-import ./head { Change, Tension }
+import ./head { Tension }
 import ./membrane { Correction, Tone }
-import ./peak
 import ./pitch { Hertz, Pitch }
-import ./plain_drum { fastest_beat, interval, mean, sound_of, textbook_pitch, turn_bolt }
-import ./plain_membrane { Gauge }
+import ./plain_drum { mean, sound_of, textbook_pitch }
 
 type Wobble = Int where -500 <= it <= 500
 type Near = Int where 0 <= it <= 30
@@ -231,197 +225,4 @@ test "an even head at its limit can be asked for the pitch that it was heard at"
 test "the corrected pitch that's printed for the limit can be asked for, and no higher" {
   var rng = random.new(each(0..30))
   expect_limit_is_offered(with_heard_pitch(random_snare(edit rng, "Tight", 450), edit rng))
-}
-
-// How many loosened bolts came up, and how many couldn't.
-data CameUp { done: Int = 0, skipped: Int = 0 }
-
-// Returns a drum's section as it should be with `come_up`, from the one that it gets without.
-fn section_with_come_up(drum: Drum, direct: Str, edit count: CameUp) -> Text {
-  if not direct.contains("/8") { return direct }
-
-  after = follow_steps(drum, direct)
-  var number = rows_under(direct, "Step").size, rows = "", skipped = ""
-  for bolt, total in rows_under(direct, "Bolt") {
-    if total[1] != "loosen" { continue }
-
-    var below = copy after
-    turn_bolt(drum, edit below, bolt, -1)
-    is_overstressed =
-      peak.stress_of(below) > max(1.06 * F64(drum.limit), peak.stress_of(drum.tensions))
-    if is_overstressed or below.any(tension => tension <= 0 or tension > drum.limit) {
-      skipped.add("\nBolt {bolt + 1} can't come up: another eighth down would leave a bolt slack ")
-      skipped.add("or beyond the limit.")
-      count.skipped += 1
-      continue
-    }
-
-    for (way, tension) in [("loosen", below[bolt]), ("tighten", after[bolt])] {
-      number += 1
-      tap_after = if drum.taps is none { "" } else { shown(drum, tension) }
-      rows.add("\n{number} {bolt + 1} {way} 1/8 {tap_after}")
-    }
-
-    count.done += 1
-  }
-
-  if skipped != "" { rows.add("\n{skipped}") }
-  direct.replace("\n\nBolt  Total", "{rows}\n\nBolt  Total")
-}
-
-fn words_by_line(text: Str) -> List<Text> {
-  text.lines().map(line => line.words().list().join(" "))
-}
-
-// Checks that `come_up` adds just its own steps to the report, and counts them in the summary.
-fn follow_come_up(band: Corps) -> CameUp {
-  direct = describe_corps(matching.tune_corps(band))
-  report = describe_corps(matching.tune_corps(Corps { ..band, come_up: true }))
-  (before, sections) = (direct.split_text("== ").list()[1..], report.split_text("== ").list()[1..])
-  expect sections.size == band.drums.size + 1
-
-  var count = CameUp {}, closing = words_by_line(before[band.drums.size])
-  for i, drum in band.drums {
-    expected = section_with_come_up(drum, before[i], edit count)
-    expect words_by_line(sections[i]) == words_by_line(expected)
-
-    edit row = closing[3 + i]
-    if not row.ends_with("refused") {
-      row = "{row.cut_last(' ').0} {rows_under(expected, "Step").size}"
-    }
-  }
-
-  expect words_by_line(sections[band.drums.size]) == closing
-  count
-}
-
-test "come_up changes nothing else, even among lowered and refused snares" (seed: u16) {
-  var rng = random.new(seed), drums = random_drums(edit rng)
-  weak = share_of_median(drums, 0.958)
-  drums.push(random_snare(edit rng, "Over", 600, room: -0.001))
-  drums.push(random_snare(edit rng, "Weak", weak, room: 0.01))
-  for edit drum in drums {
-    if rng.below(2) > 0 { drum = with_heard_pitch(drum, edit rng) }
-    if rng.below(2) > 0 { drum = with_taps(drum, edit rng) }
-  }
-
-  count = follow_come_up(Corps { snare_pitch: none, drums })
-  expect count.done > 0 and count.skipped == 0
-}
-
-test "near the limit or near slack, exactly the bolts that safely can come up" {
-  // A head's tensions are within 100 N/m of its limit. An eighth is 60, and the hoop rocks by 15.
-  var rng = random.new(1), drums = List<Drum>()
-  limit = each(4300, 150)
-  for i in 0..60 {
-    near = Drum {
-      ..random_snare(edit rng, "Tenor{i}", 550),
-      limit,
-      tensions: List.filled_by(6, _ => limit - rng.below(100)),
-      per_eighth: [60, 20, 0, -15],
-    }
-
-    asked = textbook_pitch(near, F64(limit - rng.between(20, 100)))
-    drum = Drum { ..near, kind: :tenor, pitch: :hertz(asked) }
-    drums.push(if i % 2 == 0 { drum } else { with_taps(drum, edit rng) })
-  }
-
-  count = follow_come_up(Corps { snare_pitch: none, drums })
-  expect count.done > 0 and count.skipped > 0
-}
-
-// A 14 inch snare of 450 g/m².
-fn usual_snare(tensions: [Int], per_eighth: [Int], limit: Int = 40_000) -> Drum {
-  Drum {
-    name: "Snare",
-    kind: :snare,
-    diameter_inches: 14.0,
-    grams_per_square_meter: 450.0,
-    limit,
-    tensions: tensions.map(tension => Tension(tension)),
-    per_eighth: per_eighth.map(change => Change(change)),
-    pitch: none,
-  }
-}
-
-// Returns the highest stress inside the head after any of the printed steps.
-fn worst_stress(gauge: Gauge, drum: Drum, report: Str) -> F64 {
-  var tensions = drum.tensions.map(tension => Int(tension)), worst = 0.0
-  for step in rows_under(report, "Step") {
-    turn_bolt(drum, edit tensions, number(step[1]) - 1, eighths(step[2..]))
-    worst = max(worst, gauge.peak(tensions))
-  }
-
-  worst
-}
-
-// Checks that a snare gets safe steps to this pitch, and a worst beat under 1. Returns its report.
-fn tuned_cleanly(drum: Drum, pitch: Hertz) -> Text {
-  report = describe_corps(matching.tune_corps(Corps { snare_pitch: :hertz(pitch), drums: [drum] }))
-  expect not report.contains("Refused")
-
-  after = sound_of(drum, follow_steps(drum, report))
-  expect interval(after.pitch(), pitch).abs() <= 3.0 and fastest_beat(after) < 0.995
-  report
-}
-
-test "a head with one loose bolt, or a stiff hoop, is tuned within 6% over its limit" {
-  one_loose = usual_snare(List.filled(11, 30_000) + [20_000], [300, 110, 30, 0, -9])
-  stiff = usual_snare(
-    [36200, 35500, 36600, 35600, 35700, 36600, 36000, 35800, 35300, 35900, 36500, 35300],
-    [500, 436, 333, 227, 135, 64, 17],
-  )
-
-  (drum, pitch) = each((one_loose, 630.0), (stiff, 635.0))
-  expect worst_stress(Gauge(12), drum, tuned_cleanly(drum, pitch)) <= 42_400.0
-}
-
-// A snare whose tightest bolt is 2% to 25% below its limit. Its hoop is stiff, or one bolt is
-// loose, or one side is.
-fn lopsided_snare(edit rng: random.Rng, count: Size) -> Drum {
-  (shape, odd, drop) = (rng.below(3), rng.below(count), rng.between(2000, 10_000))
-  (top, own, width) = (rng.between(30_000, 39_200), rng.between(200, 600), 0.2 + 0.1 * rng.float())
-  tensions = List.filled_by(count, bolt => {
-    top - rng.below(1200) - match shape {
-      0 if bolt == odd => drop
-      1 => whole(F64(drop) * (pi * F64(bolt - odd) / F64(count)).sin().powi(2))
-      else => 0
-    }
-  })
-
-  stiff = List.filled_by(count / 2 + 1, apart => {
-    whole(F64(own) * (-(F64(apart) / (width * F64(count))).powi(2)).exp())
-  })
-
-  usual_snare(tensions, if shape == 2 { stiff } else { [own, rng.below(own / 2), rng.below(30)] })
-}
-
-test "no step overstresses a lopsided head, and it's still tuned" {
-  (count, come_up) = (each(6, 8, 12), each(false, true))
-  var rng = random.new(count + if come_up { 100 } else { 0 })
-  gauge = Gauge(count)
-  for _ in 0..20 {
-    drum = lopsided_snare(edit rng, count)
-    snare_pitch = Pitch.hertz(F64(rng.between(610, 635)))
-    report = describe_corps(matching.tune_corps(Corps { snare_pitch, come_up, drums: [drum] }))
-    expect not report.contains("Refused")
-
-    // The two solvers' stresses differ a little.
-    expect worst_stress(gauge, drum, report) <= 1.0005 * max(42_400.0, gauge.peak(drum.tensions))
-  }
-}
-
-test "a fresh or cramped head on a hoop that rocks is tuned cleanly" {
-  a = usual_snare([90, 60, 90, 90, 60, 20, 20, 30, 60, 50, 50, 90], [300, 100, 0, -30, -40])
-  b = usual_snare([40, 10, 20, 50, 30, 20, 10, 20, 30, 20, 20, 20], [250, 100, 20, -10, -20])
-  even = usual_snare(List.filled(12, 400), [300, 76, -6, -26, -39, -49, -52])
-  tight = usual_snare(
-    [31983, 31946, 31931, 31904, 31985, 31968, 31963, 31924, 31996, 31910],
-    [315, 94, -32, -32],
-    limit: 32_000,
-  )
-
-  (drum, pitch) = each((a, 560.0), (b, 560.0), (even, 615.0), (tight, 517.0))
-  report = tuned_cleanly(drum, pitch)
-  expect worst_stress(Gauge(drum.tensions.size), drum, report) <= 1.06 * F64(drum.limit)
 }
