@@ -1,7 +1,7 @@
 // These tests work out what `come_up` should add to a report, from the one that's printed without.
 import random
 import ./corps { Corps, Drum }
-import ./drawn_drums { random_drums, random_snare, share_of_median, with_heard_pitch, with_taps }
+import ./drawn_drums { measure_by_ear, random_drums, random_snare, share_of_median, with_taps }
 import ./follow { follow_steps, rows_under, shown }
 import ./matching
 import ./peak
@@ -75,11 +75,8 @@ test "come_up changes nothing else, even among lowered and refused snares" (seed
   weak = share_of_median(drums, 0.958)
   drums.push(random_snare(edit rng, "Over", 600, room: -0.001))
   drums.push(random_snare(edit rng, "Weak", weak, room: 0.01))
-  for edit drum in drums {
-    if rng.below(2) > 0 { drum = with_heard_pitch(drum, edit rng) }
-    if rng.below(2) > 0 { drum = with_taps(drum, edit rng) }
-  }
-
+  are_snares_heard = rng.below(2) > 0
+  measure_by_ear(edit drums, are_snares_heard, edit rng)
   count = follow_come_up(Corps { snare_pitch: none, drums })
   expect count.done > 0 and count.skipped == 0
 }

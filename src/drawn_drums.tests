@@ -64,3 +64,13 @@ pub fn with_heard_pitch(drum: Drum, edit rng: random.Rng) -> Drum {
   (heard, model) = (sound_of(drum, drum.tensions).pitch(), sound_of(other, drum.tensions).pitch())
   Drum { ..other, correction: Correction { heard, model } }
 }
+
+// Gives some of the drums taps, and some of the tenors a heard pitch. As in a file, either every
+// snare is heard or none is.
+pub fn measure_by_ear(edit drums: List<Drum>, are_snares_heard: Bool, edit rng: random.Rng) {
+  for edit drum in drums {
+    is_heard = if drum.kind is :snare { are_snares_heard } else { rng.below(2) > 0 }
+    if is_heard { drum = with_heard_pitch(drum, edit rng) }
+    if rng.below(2) > 0 { drum = with_taps(drum, edit rng) }
+  }
+}

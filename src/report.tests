@@ -1,7 +1,9 @@
 // These tests check what's printed for drawn drums, mostly by following its steps.
 import random
 import ./corps { Corps, Taps }
-import ./drawn_drums { random_drums, random_snare, share_of_median, with_heard_pitch, with_taps }
+import ./drawn_drums {
+  measure_by_ear, random_drums, random_snare, share_of_median, with_heard_pitch, with_taps,
+}
 import ./follow {
   Followed, decimal, expect_tones, follow_corps, follow_steps, printed_for, rows_under,
 }
@@ -205,11 +207,7 @@ test "every promise about pitch holds for the corrected pitch" (seed: u16) {
   var rng = random.new(seed), drums = random_drums(edit rng)
   weak = share_of_median(drums, 0.958)
   drums.push(random_snare(edit rng, "Weak", weak, room: 0.01))
-  for edit drum in drums {
-    if rng.below(4) > 0 { drum = with_heard_pitch(drum, edit rng) }
-    if rng.below(2) > 0 { drum = with_taps(drum, edit rng) }
-  }
-
+  measure_by_ear(edit drums, true, edit rng)
   expect follow_corps(Corps { snare_pitch: none, drums }) == Followed { lowered_for: "Weak" }
   expect follow_corps(Corps { snare_pitch: :hertz(580.0), drums }) == Followed { refused: ["Weak"] }
 }
