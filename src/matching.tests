@@ -14,6 +14,16 @@ fn snare(name: Name, tension: Int, limit: Int = 40_000) -> Drum {
   }
 }
 
+// An even snare with every bolt at its limit, so that it can be tuned no higher than it is.
+fn worn(name: Name, limit: Int) -> Drum {
+  Drum { ..snare(name, 30_000), tensions: List.filled(12, limit), limit }
+}
+
+// An even snare at 30,000 N/m. An eighth on any bolt moves them all by `change`.
+fn coarse_snare(name: Name, change: head.Change) -> Drum {
+  Drum { ..snare(name, 30_000), tensions: List.filled(3, 30_000), per_eighth: [change, change] }
+}
+
 fn reached(results: Results) -> List<F64> {
   results.verdicts.filter_map(verdict => {
     if verdict.outcome is :tuned(tuning) { tuning.sound.pitch() } else { none }
@@ -113,12 +123,7 @@ test "the snares aren't lowered for one at its limit that has a safe way to thei
 
 test "a snare that's sharp, and can only come down too far, brings the others with it" {
   // This one can be at 30,000 or 25,000 N/m, and the median is nearer the second.
-  sharp = Drum {
-    ..snare("Sharp", 30_000),
-    tensions: List.filled(3, 30_000),
-    per_eighth: [5000, 5000],
-  }
-
+  sharp = coarse_snare("Sharp", 5000)
   results = tune_all([sharp, snare("B", 27_000), snare("C", 27_000)])
   expect meet_near(results, 3, 507.38) and results.snares_lowered_for == "Sharp"
 }
@@ -132,12 +137,7 @@ test "of many weak snares, the weakest sets the pitch" {
 
 test "the pitch is lowered again if another snare's eighths jump over it" {
   // This one can be at 30,000 or 25,000 N/m, and at nothing between.
-  coarse = Drum {
-    ..snare("Coarse", 30_000),
-    tensions: List.filled(3, 30_000),
-    per_eighth: [5000, 5000],
-  }
-
+  coarse = coarse_snare("Coarse", 5000)
   results = tune_all([snare("A", 27_800), snare("Weak", 27_000, 27_200), coarse])
   expect meet_near(results, 3, 507.38) and results.snares_lowered_for == "Coarse"
 }
@@ -154,11 +154,6 @@ test "the snares aren't lowered below the pitch that the weakest has already" {
   now = weak.membrane().sound(weak.tensions) else panic("the head is taut")
   results = tune_all([snare("A", 23_000), weak, snare("C", 23_000)])
   expect results.verdicts[0].target >= now.pitch() and meet_near(results, 3, now.pitch())
-}
-
-// An even snare with every bolt at its limit, so that it can be tuned no higher than it is.
-fn worn(name: Name, limit: Int) -> Drum {
-  Drum { ..snare(name, 30_000), tensions: List.filled(12, limit), limit }
 }
 
 test "the snares come down to the weakest that's within a semitone, and weaker ones are refused" {
@@ -185,12 +180,7 @@ test "a snare that's too weak to lower the others still counts in their median" 
 test "the semitone is counted from the median, and not from a pitch that was lowered already" {
   // This one can be at 30,000 or 25,000 N/m. The second is 101 cents below the median, though only
   // 73 below the weak snare.
-  coarse = Drum {
-    ..snare("Coarse", 30_000),
-    tensions: List.filled(3, 30_000),
-    per_eighth: [5000, 5000],
-  }
-
+  coarse = coarse_snare("Coarse", 5000)
   results = tune_all([snare("A", 28_100), worn("Weak", 27_200), coarse])
   expect meet_near(results, 2, 529.24) and results.snares_lowered_for == "Weak"
   expect results.verdicts[2].outcome is :refused(:out_of_reach(_))
@@ -210,12 +200,7 @@ test "the snares stay at their median if lowering them would cost one its tuning
 
 test "a snare that's refused on the way down, but tuned in the end, doesn't hold the others up" {
   // This one can be 45 cents above the median or 95 below it, and the weak one is 35 below it.
-  coarse = Drum {
-    ..snare("Coarse", 30_000),
-    tensions: List.filled(3, 30_000),
-    per_eighth: [4480, 4480],
-  }
-
+  coarse = coarse_snare("Coarse", 4480)
   results = tune_all([snare("A", 28_480), worn("Weak", 27_350), coarse])
   expect meet_near(results, 3, 512.63) and results.snares_lowered_for == "Coarse"
 }

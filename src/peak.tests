@@ -5,7 +5,7 @@ test "an even head's stress is its tension" {
   expect (stress_of(List.filled(each(3, 8, 13), 4000)) - 4000.0).abs() < 1.0e-6
 }
 
-test "the stress is that of the ticket's two heads at their worst, to its nearest hundred" {
+test "two heads that passes have left lopsided have their known stress, to the nearest hundred" {
   (tensions, expected) = each(
     ([33659, 37202, 38605, 38772, 38485, 38582, 38547, 38971, 38454, 37232, 33890, 25273], 46100.0),
     ([36603, 37412, 39404, 39278, 39333, 39206, 37585, 35873, 34432, 34115, 34757, 34630], 44800.0),
