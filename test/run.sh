@@ -31,74 +31,51 @@ expect_exit 0 "$PROGRAM" "$(dirname "$0")/../by_ear.json"
 expect_text out 'From the trial turn, per_eighth is [48, 17, 3, 0, -1].'
 expect_text out 'Low      160.18    160.24       +0.7          0.19     14'
 
-# Prints a corps of $1 uneven snares with $2 bolts each.
+# Prints a corps of $2 snares with $3 bolts each. $1 says what they're like:
+#   uneven    Their bolts are up to 4000 N/m apart.
+#   lopsided  One side is loose, so passes would overstress them on their way up.
+#   by_ear    They're uneven, and have taps, a heard pitch and a trial that raised bolt 1 by 9 Hz.
 snares() {
-  awk -v drums="$1" -v bolts="$2" 'BEGIN {
-    printf "{\"drums\": ["
-    for (d = 0; d < drums; d++) {
-      printf "%s{\"name\": \"Snare %d\", \"kind\": \"snare\", \"limit\": 40000,", d ? "," : "", d
-      printf "\"diameter_inches\": 14, \"grams_per_square_meter\": 450,"
-      printf "\"per_eighth\": [300, 110, 30, 0, -9], \"tensions\": ["
-      for (b = 0; b < bolts; b++) printf "%s%d", b ? "," : "", 28000 + (b * b * 977 + d * 613) % 4000
-      printf "]}"
+  awk -v kind="$1" -v drums="$2" -v bolts="$3" '
+    function reading(d, b) {
+      if (kind == "uneven") return 28000 + (b * b * 977 + d * 613) % 4000
+      if (kind == "lopsided") return int(30000 + 4000 * cos(6.283 * b / bolts + d))
+      return 860 + (b * b * 97 + d * 61) % 50
     }
-    print "]}"
-  }'
-}
 
-# Massed bands, and a head with far more bolts than any drum has.
-snares 300 12 > massed.json
-expect_exit 0 "$PROGRAM" massed.json
-expect_text out 'tuned snares beat 0.'
-snares 1 96 > many_bolts.json
-expect_exit 0 "$PROGRAM" many_bolts.json
-
-# Prints $1 snares with $2 bolts and one side loose, which passes would overstress on their way up.
-lopsided_snares() {
-  awk -v drums="$1" -v bolts="$2" 'BEGIN {
-    printf "{\"snare_pitch\": 635, \"drums\": ["
-    for (d = 0; d < drums; d++) {
-      printf "%s{\"name\": \"Snare %d\", \"kind\": \"snare\", \"limit\": 40000,", d ? "," : "", d
-      printf "\"diameter_inches\": 14, \"grams_per_square_meter\": 450,"
-      printf "\"per_eighth\": [300, 110, 30, 0, -9], \"tensions\": ["
-      for (b = 0; b < bolts; b++) {
-        printf "%s%d", b ? "," : "", 30000 + 4000 * cos(6.283 * b / bolts + d)
+    BEGIN {
+      printf "{%s\"drums\": [", kind == "lopsided" ? "\"snare_pitch\": 635, " : ""
+      for (d = 0; d < drums; d++) {
+        printf "%s{\"name\": \"Snare %d\", \"kind\": \"snare\",", d ? "," : "", d
+        printf "\"diameter_inches\": 14, \"grams_per_square_meter\": 450,"
+        rest = ""
+        for (b = 1; b < bolts; b++) rest = rest "," reading(d, b)
+        if (kind == "by_ear") {
+          printf "\"trial\": {\"bolt\": 1, \"eighths\": 2, \"before\": [880%s]},", rest
+          printf "\"tap_limit\": 1020, \"taps\": [889%s], \"heard_hz\": %d}", rest, 510 + d % 20
+        } else {
+          printf "\"per_eighth\": [300, 110, 30, 0, -9],"
+          printf "\"limit\": 40000, \"tensions\": [%d%s]}", reading(d, 0), rest
+        }
       }
-      printf "]}"
-    }
-    print "]}"
-  }'
+      print "]}"
+    }'
 }
 
-lopsided_snares 100 12 > massed.json
-expect_exit 0 "$PROGRAM" massed.json
-expect_text out 'tuned snares beat 0.'
-lopsided_snares 1 96 > many_bolts.json
-expect_exit 0 "$PROGRAM" many_bolts.json
-
-# Prints a corps of uneven snares that are tuned by ear. The trial raised bolt 1 by 9 Hz.
-snares_by_ear() {
-  awk -v drums="$1" -v bolts="$2" 'BEGIN {
-    printf "{\"drums\": ["
-    for (d = 0; d < drums; d++) {
-      printf "%s{\"name\": \"Snare %d\", \"kind\": \"snare\", \"tap_limit\": 1020,", d ? "," : "", d
-      printf "\"diameter_inches\": 14, \"grams_per_square_meter\": 450,"
-      rest = ""
-      for (b = 1; b < bolts; b++) rest = rest "," (860 + (b * b * 97 + d * 61) % 50)
-      printf "\"trial\": {\"bolt\": 1, \"eighths\": 2, \"before\": [880%s]},", rest
-      printf "\"taps\": [889%s], \"heard_hz\": %d}", rest, 510 + d % 20
-    }
-    print "]}"
-  }'
+# Tunes massed bands of $2 snares of kind $1, and one with far more bolts than any drum has.
+expect_large_files_tuned() {
+  snares "$1" "$2" 12 > massed.json
+  expect_exit 0 "$PROGRAM" massed.json
+  expect_text out 'tuned snares beat 0.'
+  snares "$1" 1 96 > many_bolts.json
+  expect_exit 0 "$PROGRAM" many_bolts.json
 }
 
-snares_by_ear 300 12 > massed.json
-expect_exit 0 "$PROGRAM" massed.json
-expect_text out 'tuned snares beat 0.'
-snares_by_ear 1 96 > many_bolts.json
-expect_exit 0 "$PROGRAM" many_bolts.json
+expect_large_files_tuned uneven 300
+expect_large_files_tuned lopsided 100
+expect_large_files_tuned by_ear 300
 
-# The same drums, with their loosened bolts coming up to pitch.
+# The last two files again, with their loosened bolts coming up to pitch.
 for file in massed.json many_bolts.json; do
   expect_exit 0 "$PROGRAM" "$file"
   expected=$(($(grep -c '/8' out) + 2 * $(grep -c '^ *[0-9]*  loosen' out)))
