@@ -56,13 +56,14 @@ pub fn Head.tensions_after(self, totals: [Int]) -> List<Int> {
   tensions
 }
 
-// A tension is safe if it's neither slack nor beyond the limit.
-pub fn Head.is_safe(self, tension: Int) -> Bool { 0 < tension <= @limit }
+// A bolt's tension is in range if it's neither slack nor beyond the limit. That's only part of
+// being safe, since `Plan.is_safe` also looks at the stress between the bolts.
+pub fn Head.is_in_range(self, tension: Int) -> Bool { 0 < tension <= @limit }
 
-// Returns whether a turn would leave every one of these tensions safe.
-pub fn Head.fits_turn(self, tensions: [Int], turned: Size, eighths: Int) -> Bool {
+// Returns whether a turn would leave every one of these tensions in range.
+pub fn Head.turn_stays_in_range(self, tensions: [Int], turned: Size, eighths: Int) -> Bool {
   for bolt, tension in tensions {
-    if not @is_safe(tension + eighths * @effect(turned, bolt)) { return false }
+    if not @is_in_range(tension + eighths * @effect(turned, bolt)) { return false }
   }
 
   true

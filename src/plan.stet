@@ -76,9 +76,10 @@ pub fn start(head: Head) -> Plan? {
   }
 }
 
-// Returns whether a step may leave the head with these tensions.
-pub fn Plan.allows(self, tensions: [Int]) -> Bool {
-  tensions.all(tension => @head.is_safe(tension)) and peak.is_within(tensions, @max_stress)
+// Returns whether a step may leave the head with these tensions. This is the whole test of safety:
+// every bolt is in range, and the stress inside is within its margin.
+pub fn Plan.is_safe(self, tensions: [Int]) -> Bool {
+  tensions.all(tension => @head.is_in_range(tension)) and peak.is_within(tensions, @max_stress)
 }
 
 // Adds the step if it leaves the head safe, and returns whether it did.
@@ -90,7 +91,7 @@ pub fn Plan.try_step(edit self, step: Step) -> Bool {
 
   var after = @tensions
   @head.apply_turn(edit after, step.bolt, step.eighths)
-  if not @allows(after) { return false }
+  if not @is_safe(after) { return false }
 
   @tensions = after
   @totals[step.bolt] += step.eighths

@@ -20,7 +20,7 @@ data Line { end: List<Int>, slope: List<F64>, effects: List<List<F64>> }
 // Returns at most `max_steps` steps, each of at most `largest` eighths.
 pub fn straightest(unturned: Plan, totals: [Int], largest: Int, max_steps: Int) -> List<Step>? {
   line = Line(unturned.head, totals)
-  if not unturned.allows(line.end) { return none }
+  if not unturned.is_safe(line.end) { return none }
 
   var ways: List<Way> = [Way { remaining: copy totals, tensions: unturned.tensions }]
   var history = List<List<Choice>>()  // for each step so far, the choice that led to each way
@@ -89,7 +89,7 @@ fn take_closest(unturned: Plan, ways: [Way], choices: [Choice]) -> (List<Way>, L
     if further.any(other => other.remaining == way.remaining) { continue }
 
     unturned.head.apply_turn(edit way.tensions, choice.step.bolt, choice.step.eighths)
-    if not unturned.allows(way.tensions) { continue }
+    if not unturned.is_safe(way.tensions) { continue }
 
     further.push(way)
     chosen.push(choice)

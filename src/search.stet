@@ -31,7 +31,7 @@ data Candidate {
   cost: Estimate,
 }
 
-// Safety comes first, then the pitch, and only then the beats.
+// Ending with every bolt in range comes first, then the pitch, and only then the beats.
 fn Candidate.rank(self) -> (Int, F64, F64) { (@breach, @miss, @cost.value) }
 
 fn Candidate.is_better_than(self, other: Candidate) -> Bool { @rank() < other.rank() }
@@ -42,18 +42,18 @@ pub fn best_totals(unturned: Plan, goal: Goal) -> List<Int> {
   search = Search(head, goal)
 
   // Away from the limit all totals have an order, so it's much quicker not to check.
-  quick = search.best_allowed(_ => true)[0]
+  quick = search.explore(_ => true)[0]
   is_usable = has_order(unturned, quick.totals)
   if is_usable and quick.miss == 0.0 { return quick.totals }
 
   // Near it, search again, and only pass through totals that can be made in passes and end safely.
   // Checking the stress after each step, or looking for another order, is too slow for every move.
   var orderings = 0
-  promising = search.best_allowed(totals => {
+  promising = search.explore(totals => {
     orderings += 1
     orderings <= max_orderings
       and sequence.in_passes(head, totals) is not none
-      and unturned.allows(head.tensions_after(totals))
+      and unturned.is_safe(head.tensions_after(totals))
   })
 
   careful = promising.first_where(found => has_order(unturned, found.totals))
@@ -69,17 +69,17 @@ fn Search.new(head: Head, goal: Goal) -> Search {
   Search { head, goal, cost: Cost(head, goal.aim), moves: list_moves(head.bolt_count()) }
 }
 
-// Returns the allowed totals that its starts lead to, best first. Turning nothing is always
-// allowed.
-fn Search.best_allowed(self, allows: fn([Int]) -> Bool) -> List<Candidate> {
+// Returns the totals that its starts lead to, best first. It keeps to those that it `may_visit`, or
+// else turns nothing. That only steers it, and doesn't mean that they have a safe order.
+fn Search.explore(self, may_visit: fn([Int]) -> Bool) -> List<Candidate> {
   ideal = @cost.ideal_totals()
   var rng = random.new(seed)
   var found: List<Candidate> = [
-    @descend(back_off(ideal.map(nearest_whole), allows, edit rng), allows),
+    @descend(back_off(ideal.map(nearest_whole), may_visit, edit rng), may_visit),
   ]
   for _ in 1..starts {
     start = ideal.map(total => nearest_whole(total + rng.normal()))
-    found.push(@descend(back_off(start, allows, edit rng), allows))
+    found.push(@descend(back_off(start, may_visit, edit rng), may_visit))
   }
 
   found.sort_by(candidate => candidate.rank())
@@ -87,10 +87,14 @@ fn Search.best_allowed(self, allows: fn([Int]) -> Bool) -> List<Candidate> {
   found
 }
 
-// Shrinks the totals by ever larger amounts, until they're allowed or nothing is left of them.
-fn back_off(take totals: List<Int>, allows: fn([Int]) -> Bool, edit rng: random.Rng) -> List<Int> {
+// Shrinks the totals by ever larger amounts, until they may be visited or nothing is left of them.
+fn back_off(
+  take totals: List<Int>,
+  may_visit: fn([Int]) -> Bool,
+  edit rng: random.Rng,
+) -> List<Int> {
   var most = 1
-  while totals.any(total => total != 0) and not allows(totals) {
+  while totals.any(total => total != 0) and not may_visit(totals) {
     for edit total in totals {
       total -= total.sign() * min(total.abs(), rng.between(most / 2, most))
     }
@@ -123,12 +127,12 @@ fn list_moves(bolt_count: Size) -> List<List<Step>> {
 }
 
 // Makes moves until none helps. The stride grows while they do, so a long way takes few sweeps.
-fn Search.descend(self, start: [Int], allows: fn([Int]) -> Bool) -> Candidate {
+fn Search.descend(self, start: [Int], may_visit: fn([Int]) -> Bool) -> Candidate {
   var current = @judge(start), stride = 1
   for _ in 0..max_sweeps {
     var has_moved = false
     for move in @moves {
-      if @after_move(current, move, stride) is some(next) and allows(next.totals) {
+      if @after_move(current, move, stride) is some(next) and may_visit(next.totals) {
         current = next
         has_moved = true
       }

@@ -81,8 +81,8 @@ spec fn is_on_course(plan: Plan, totals: [Int], largest: Int) -> Bool {
     and every bolt, so_far in plan.totals { is_part_of(so_far, totals.get(bolt) else 0) }
 }
 
-// Proposes steps that go round the head in passes, and keep every bolt taut and within the limit.
-// They take no account of the stress between the bolts.
+// Proposes steps that go round the head in passes, and keep every bolt in range. They may not be
+// safe, since they take no account of the stress between the bolts.
 pub fn in_passes(head: Head, totals: [Int]) -> List<Step>? {
   // Near the limit, crossing the head can use up the room that the tightest bolts need to come
   // down.
@@ -100,7 +100,7 @@ fn repeat_pass(head: Head, totals: [Int], order: [Size], largest: Int) -> List<S
     for bolt in order {
       // What doesn't fit yet waits for a later pass, when other bolts may have made room.
       var eighths = remaining[bolt].clamp(-largest, largest)
-      while eighths != 0 and not head.fits_turn(tensions, bolt, eighths) { eighths /= 2 }
+      while eighths != 0 and not head.turn_stays_in_range(tensions, bolt, eighths) { eighths /= 2 }
       if eighths == 0 { continue }
 
       head.apply_turn(edit tensions, bolt, eighths)
