@@ -8,6 +8,9 @@ import ./plan { Plan, Step }
 
 const ways_kept = 16
 
+// A way that needs more steps than this is creeping between slack and the limit, and is given up.
+const max_steps_per_bolt = 100
+
 data Way { remaining: List<Int>, tensions: List<Int> }
 
 // A step that one of the ways could take, and the square of its distance from the line after that.
@@ -17,14 +20,14 @@ data Choice { way: Size, step: Step, drift: F64 }
 // an eighth on each bolt really adds.
 data Line { end: List<Int>, slope: List<F64>, effects: List<List<F64>> }
 
-// Returns at most `max_steps` steps, each of at most `largest` eighths.
-pub fn straightest(unturned: Plan, totals: [Int], largest: Int, max_steps: Int) -> List<Step>? {
+// Returns safe steps of at most `largest` eighths each, or none if it finds no way to the totals.
+pub fn straightest(unturned: Plan, totals: [Int], largest: Int) -> List<Step>? {
   line = Line(unturned.head, totals)
   if not unturned.is_safe(line.end) { return none }
 
   var ways: List<Way> = [Way { remaining: copy totals, tensions: unturned.tensions }]
   var history = List<List<Choice>>()  // for each step so far, the choice that led to each way
-  for _ in 0..=max_steps {
+  for _ in 0..=max_steps_per_bolt * totals.size {
     if ways.find_where(way => length(way.remaining) == 0) is some(finished) {
       return retrace(history, finished)
     }

@@ -9,8 +9,7 @@ const quarter_turn = 2
 const usual_passes = 16
 
 // With room for its steps, no head takes more than 63 passes. One that would take many more is
-// creeping between slack and the limit, and might take a million. An order that isn't in passes
-// may have as many steps as these would.
+// creeping between slack and the limit, and might take a million.
 const max_passes = 100
 
 // A bolt is only turned in the direction of its total, so one whose total is 0 isn't touched.
@@ -41,7 +40,7 @@ pub fn arrange(take plan: Plan, totals: [Int]) -> Plan? {
     return done
   }
 
-  steps = try route.straightest(plan, totals, largest_step(totals), max_passes * totals.size)
+  steps = try route.straightest(plan, totals, largest_step(totals))
   follow(plan, totals, steps)
 }
 
