@@ -1,5 +1,5 @@
 // Chooses each bolt's total in whole eighths. It rounds the ideal totals in many ways, improves
-// each by small moves until none helps, and keeps the best.
+// each by small moves until none helps, and keeps the best that sequence.stet can safely order.
 import random
 import ./cost { Cost, Estimate }
 import ./head { Head, mean_tension }
@@ -36,33 +36,47 @@ fn Candidate.rank(self) -> (Int, F64, F64) { (@breach, @miss, @cost.value) }
 
 fn Candidate.is_better_than(self, other: Candidate) -> Bool { @rank() < other.rank() }
 
-// Returns the best totals that it finds a safe order for, which may fall short of the goal.
-pub fn best_totals(unturned: Plan, goal: Goal) -> List<Int> {
-  head = unturned.head
-  search = Search(head, goal)
+// A candidate, and the safe steps that make its totals.
+data Solution { candidate: Candidate, plan: Plan }
 
-  // Away from the limit all totals have an order, so it's much quicker not to check.
-  quick = search.explore(_ => true)[0]
-  is_usable = has_order(unturned, quick.totals)
-  if is_usable and quick.miss == 0.0 { return quick.totals }
+// Returns safe steps to the best totals that it finds, which may fall short of the goal.
+pub fn best_plan(unturned: Plan, goal: Goal) -> Plan {
+  require unturned.steps.is_empty()
+  claim result.head == unturned.head and sequence.goes_straight(result)
 
-  // Near it, search again, and only pass through totals that can be made in passes and end safely.
-  // Checking the stress after each step, or looking for another order, is too slow for every move.
-  var orderings = 0
-  promising = search.explore(totals => {
-    orderings += 1
-    orderings <= max_orderings
-      and sequence.in_passes(head, totals) is not none
-      and unturned.is_safe(head.tensions_after(totals))
-  })
+  search = Search(unturned.head, goal)
+  quick = search.quick(unturned) else return search.careful(unturned).plan
+  if quick.candidate.miss == 0.0 { return quick.plan }
 
-  careful = promising.first_where(found => has_order(unturned, found.totals))
-    else search.judge(unturned.totals)
-  if is_usable and not careful.is_better_than(quick) { quick.totals } else { careful.totals }
+  careful = search.careful(unturned)
+  if careful.candidate.is_better_than(quick.candidate) { careful.plan } else { quick.plan }
 }
 
-fn has_order(unturned: Plan, totals: [Int]) -> Bool {
-  sequence.arrange(copy unturned, totals) is not none
+// Searches with no thought for the order, since away from the limit all totals have one. Returns
+// none if the best turn out not to.
+fn Search.quick(self, unturned: Plan) -> Solution? { solve(unturned, @explore(_ => true)[0]) }
+
+// Near the limit, this only passes through totals that can be made in passes and end safely.
+// Checking the stress after each step, or looking for another order, is too slow for every move.
+fn Search.careful(self, unturned: Plan) -> Solution {
+  var orderings = 0
+  promising = @explore(totals => {
+    orderings += 1
+    orderings <= max_orderings
+      and sequence.in_passes(@head, totals) is not none
+      and unturned.is_safe(@head.tensions_after(totals))
+  })
+
+  for candidate in promising {
+    if solve(unturned, candidate) is some(solution) { return solution }
+  }
+
+  Solution { candidate: @judge(unturned.totals), plan: unturned }
+}
+
+// Returns none if no safe order is found for the candidate's totals.
+fn solve(unturned: Plan, candidate: Candidate) -> Solution? {
+  Solution { candidate, plan: try sequence.arrange(copy unturned, candidate.totals) }
 }
 
 fn Search.new(head: Head, goal: Goal) -> Search {

@@ -1,5 +1,5 @@
 fn totals_for(head: Head, goal: Goal) -> List<Int> {
-  best_totals(plan.start(head) else panic("the head is within its limit"), goal)
+  best_plan(plan.start(head) else panic("the head is within its limit"), goal).totals
 }
 
 test "stray turns are undone exactly" (strays: [Stray; 12]) {

@@ -12,15 +12,20 @@ const usual_passes = 16
 // creeping between slack and the limit, and might take a million.
 const max_passes = 100
 
+// The plan goes straight to its totals, in small steps.
+pub spec fn goes_straight(plan: Plan) -> Bool {
+  never_backtracks(plan.steps, plan.totals) and has_small_steps(plan.steps, plan.totals)
+}
+
 // A bolt is only turned in the direction of its total, so one whose total is 0 isn't touched.
-pub spec fn never_backtracks(steps: [Step], totals: [Int]) -> Bool {
+spec fn never_backtracks(steps: [Step], totals: [Int]) -> Bool {
   every step in steps { is_part_of(step.eighths, totals.get(step.bolt) else 0) }
 }
 
 spec fn is_part_of(part: Int, whole: Int) -> Bool { 0 <= part <= whole or whole <= part <= 0 }
 
 // Each step is at most a quarter turn, or else at most a sixteenth of some bolt's total.
-pub spec fn has_small_steps(steps: [Step], totals: [Int]) -> Bool {
+spec fn has_small_steps(steps: [Step], totals: [Int]) -> Bool {
   every step in steps { is_small(step.eighths.abs(), totals) }
 }
 
@@ -32,9 +37,7 @@ spec fn is_small(eighths: Int, totals: [Int]) -> Bool {
 pub fn arrange(take plan: Plan, totals: [Int]) -> Plan? {
   require totals.size == plan.totals.size and plan.steps.is_empty()
   claim if result is some(done) { done.totals == totals and done.head == (old plan).head }
-  claim if result is some(done) {
-    never_backtracks(done.steps, done.totals) and has_small_steps(done.steps, done.totals)
-  }
+  claim if result is some(done) { goes_straight(done) }
 
   if in_passes(plan.head, totals) is some(steps) and follow(plan, totals, steps) is some(done) {
     return done
@@ -53,9 +56,7 @@ fn largest_step(totals: [Int]) -> Int {
 fn follow(take plan: Plan, totals: [Int], steps: [Step]) -> Plan? {
   require totals.size == plan.totals.size and plan.steps.is_empty()
   claim if result is some(done) { done.totals == totals and done.head == (old plan).head }
-  claim if result is some(done) {
-    never_backtracks(done.steps, done.totals) and has_small_steps(done.steps, done.totals)
-  }
+  claim if result is some(done) { goes_straight(done) }
 
   largest = largest_step(totals)
   for step in steps {

@@ -116,8 +116,7 @@ pub spec fn Outcome.comes_up_from(self, direct: Outcome) -> Bool {
 // that of the tensions that it ends with.
 pub spec fn Tuning.is_right_for(self, head: Head, membrane: Membrane) -> Bool {
   @plan.head == head
-    and sequence.never_backtracks(@plan.steps, @plan.totals)
-    and sequence.has_small_steps(@plan.steps, @plan.totals)
+    and sequence.goes_straight(@plan)
     and membrane.sound(@plan.tensions) is some(sound)
     and identical(sound, @sound)
 }
@@ -172,8 +171,7 @@ fn nearest_tuning(unturned: Plan, membrane: Membrane, target: F64) -> Tuning? {
   leeway = needed - membrane.even_tension(flattest)
   var goal = Goal { aim: needed, leeway }, nearest: Tuning? = none
   for _ in 0..max_attempts {
-    steps = sequence.arrange(copy unturned, search.best_totals(unturned, goal))
-      else panic("the search only gives totals that have an order")
+    steps = search.best_plan(unturned, goal)
     sound = membrane.sound(steps.tensions) else break
     if nearest is some(best) and not is_nearer(sound, best.sound, target) { break }
     nearest = Tuning { plan: steps, sound }
