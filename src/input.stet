@@ -4,10 +4,11 @@ import scan
 import unicode
 import ./corps { Corps, Drum, Kind, Name, Taps }
 import ./head { Change, Head, Spread, Tension, Tensions }
-import ./matching
+import ./median { evened_pitch, median_pitch }
 import ./membrane { Correction, GramsPerSquareMeter, Inches, Membrane }
-import ./pitch { Hertz, Pitch, standard_a4 }
+import ./pitch { Hertz, Pitch, cents_above, standard_a4 }
 import ./trial { Trial }
+import ./tuning
 
 data File {
   a4_hz: Hertz = standard_a4,
@@ -51,9 +52,7 @@ pub data BadFile { message: Text }
 data Mistake { field: Text? = none, problem: Text }
 
 pub fn read_corps(bytes: [u8]) -> Corps {
-  claim if succeeds {
-    result.hears_snares_alike() and matching.spares_good_snares(result)
-  }
+  claim if succeeds { result.hears_snares_alike() and spares_good_snares(result) }
 
   file = decode(bytes)
   var drums = List<Drum>()
@@ -72,7 +71,7 @@ pub fn read_corps(bytes: [u8]) -> Corps {
   }
 
   band = Corps { a4_hz: file.a4_hz, snare_pitch: file.snare_pitch, come_up: file.come_up, drums }
-  if matching.snare_far_above_median(band) is some(name) {
+  if snare_far_above_median(band) is some(name) {
     fail BadFile {
       message: "the snares' median is more than 600 cents below {name}, so set snare_pitch",
     }
@@ -85,6 +84,36 @@ pub fn read_corps(bytes: [u8]) -> Corps {
 fn first_unheard_snare(drums: [Drum]) -> Int? {
   if not drums.any(drum => drum.kind is :snare and drum.correction is not none) { return none }
   drums.find_where(drum => drum.kind is :snare and drum.correction is none)
+}
+
+// The median may be 600 cents below a snare. Half the tension is exactly that, so the last digit is
+// there to keep rounding from rejecting it.
+const max_cents_down = 600.000001
+
+// Returns the first snare that would be brought too far down to the median.
+fn snare_far_above_median(corps: Corps) -> Name? {
+  claim (result is none) == spares_good_snares(corps)
+
+  if corps.snare_pitch is not none { return none }
+  median = try median_pitch(corps.drums)
+  for drum in corps.drums {
+    if drum.kind is :tenor or drum.head().is_beyond_limit() { continue }
+    if not (cents_above(evened_pitch(drum), median) <= max_cents_down) { return drum.name }
+  }
+
+  none
+}
+
+// Unless a pitch was asked for, the median is at most 600 cents below each snare that could be
+// turned. This has its own numbers and its own formula for cents.
+pub spec fn spares_good_snares(corps: Corps) -> Bool {
+  if corps.snare_pitch is not none { return true }
+  median = median_pitch(corps.drums) else return true
+  every drum in corps.drums {
+    if drum.kind is :snare and drum.tensions.all(tension => tension <= drum.limit) {
+      tuning.interval(evened_pitch(drum), median) <= 600.000001
+    }
+  }
 }
 
 fn decode(bytes: [u8]) -> File {

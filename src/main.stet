@@ -31,7 +31,7 @@ fn report_error(exit_code: u8, message: Str) -> u8 {
 claim before matching.tune_corps(band) { band.hears_snares_alike() }
 
 // Nor is a good snare brought far down to the median of fresh ones.
-claim before matching.tune_corps(band) { matching.spares_good_snares(band) }
+claim before matching.tune_corps(band) { input.spares_good_snares(band) }
 
 fn main() -> u8 {
   // No report is printed unless the whole file was accepted.

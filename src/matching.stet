@@ -1,15 +1,12 @@
 // Gives each drum of a corps its target, and tunes it. The snares all share one target.
 import ./corps { Corps, Drum, Name }
 import ./head { Head }
+import ./median { median_pitch }
 import ./membrane { Membrane }
-import ./pitch { cents_above }
+import ./pitch { is_within_semitone }
 import ./tuning { Outcome }
 
 const max_lowerings = 8
-
-// The median may be 600 cents below a snare. Half the tension is exactly that, so the last digit is
-// there to keep rounding from rejecting it.
-const max_cents_down = 600.000001
 
 // `target` is in Hz, and `note` is its name if it was given as one.
 pub data Verdict { drum: Drum, target: F64, note: Text?, outcome: Outcome }
@@ -220,53 +217,6 @@ fn Verdict.lowered_to(self, pitch: F64) -> Verdict {
   if @drum.kind is :tenor { return self }
   Verdict(@drum, pitch, @note)
 }
-
-// A median isn't dragged down by one fresh, loose head, as a mean would be. Returns none if there
-// are no snares.
-fn median_pitch(drums: [Drum]) -> F64? {
-  snares = drums.filter(drum => drum.kind is :snare)
-  if snares.is_empty() { return none }
-
-  // One that's beyond its limit will be refused at any pitch, so it has no say unless all are.
-  tunable = snares.filter(snare => not snare.head().is_beyond_limit())
-  pitches =
-    (if tunable.is_empty() { snares } else { tunable }).map(evened_pitch).sorted_by(pitch => pitch)
-  (low, high) = (pitches[(pitches.size - 1) / 2], pitches[pitches.size / 2])
-  if is_within_semitone(high, low) { (low + high) / 2.0 } else { high }
-}
-
-// Returns the first snare that would be brought too far down to the median.
-pub fn snare_far_above_median(corps: Corps) -> Name? {
-  claim (result is none) == spares_good_snares(corps)
-
-  if corps.snare_pitch is not none { return none }
-  median = try median_pitch(corps.drums)
-  for drum in corps.drums {
-    if drum.kind is :tenor or drum.head().is_beyond_limit() { continue }
-    if not (cents_above(evened_pitch(drum), median) <= max_cents_down) { return drum.name }
-  }
-
-  none
-}
-
-// Unless a pitch was asked for, the median is at most 600 cents below each snare that could be
-// turned. This has its own numbers and its own formula for cents.
-pub spec fn spares_good_snares(corps: Corps) -> Bool {
-  if corps.snare_pitch is not none { return true }
-  median = median_pitch(corps.drums) else return true
-  every drum in corps.drums {
-    if drum.kind is :snare and drum.tensions.all(tension => tension <= drum.limit) {
-      tuning.interval(evened_pitch(drum), median) <= 600.000001
-    }
-  }
-}
-
-// Returns the pitch that a snare would have if its tension were evened out.
-fn evened_pitch(snare: Drum) -> F64 {
-  snare.membrane().even_pitch(head.mean_tension(snare.tensions))
-}
-
-fn is_within_semitone(high: F64, low: F64) -> Bool { cents_above(high, low) <= 100.0 }
 
 // If this snare can't come up to a pitch, returns a lower one that it does reach, if there is one
 // within a semitone of the median.

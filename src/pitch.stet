@@ -65,3 +65,5 @@ pub fn Pitch.note_name(self) -> Text? {
 pub fn cents_above(frequency: F64, reference: F64) -> F64 {
   1200.0 * (frequency / reference).log2()
 }
+
+pub fn is_within_semitone(high: F64, low: F64) -> Bool { cents_above(high, low) <= 100.0 }
