@@ -1,3 +1,5 @@
+import ./corps { Drum, Name }
+import ./head { Change }
 import ./pitch { cents_above }
 
 // A snare with one bolt a little tight. At 30,000 N/m, it sounds 555.81 Hz.
@@ -20,7 +22,7 @@ fn worn(name: Name, limit: Int) -> Drum {
 }
 
 // An even snare at 30,000 N/m. An eighth on any bolt moves them all by `change`.
-fn coarse_snare(name: Name, change: head.Change) -> Drum {
+fn coarse_snare(name: Name, change: Change) -> Drum {
   Drum { ..snare(name, 30_000), tensions: List.filled(3, 30_000), per_eighth: [change, change] }
 }
 

@@ -1,11 +1,11 @@
 // The text that the command prints. Bolts count from 1 here.
 import unicode
 import ./corps { Drum }
-import ./matching { Results, Verdict }
 import ./membrane { Mode, Sound }
 import ./pitch { cents_above }
 import ./plan { Plan }
 import ./tuning { Refusal, Tuning }
+import ./verdict { Results, Verdict }
 
 // Turns that leave a head beating more often than this each second come with a warning.
 const tolerable_beat = 2.0
