@@ -1,12 +1,51 @@
-// These tests work out what `come_up` should add to a report, from the one that's printed without.
 import random
 import ./corps { Corps, Drum }
 import ./drawn_drums { measure_by_ear, random_drums, random_snare, share_of_median, with_taps }
 import ./follow { follow_steps, rows_under, shown }
+import ./head { Head }
 import ./matching
 import ./peak
 import ./plain_drum { textbook_pitch, turn_bolt }
 import ./report { describe_corps }
+import ./sequence { arranged }
+
+// Returns the steps that coming up adds to those for these totals, and the bolts that it skips.
+fn coming_up(head: Head, totals: [Int]) -> (List<(Int, Int)>, List<Size>) {
+  direct = arranged(head, totals) else panic("there's a safe order")
+  var longer = copy direct
+  skipped = bring_up(edit longer)
+  expect longer.steps[..direct.steps.size] == direct.steps
+  expect longer.totals == direct.totals and longer.tensions == direct.tensions
+  (longer.steps[direct.steps.size..].map(step => (Int(step.bolt), step.eighths)), skipped)
+}
+
+test "each loosened bolt goes down an eighth and comes back up, lowest bolt first" {
+  head = Head { tensions: [500, 500, 500, 500], limit: 1000, per_eighth: [50, 10] }
+  expect coming_up(head, [2, -1, -3, 0]) == ([(1, -1), (1, 1), (2, -1), (2, 1)], [])
+  expect coming_up(head, [each(0, 3), 0, 0, 0]) == ([], [])
+}
+
+test "a bolt is skipped if going down would rock the far one beyond the limit" {
+  head = Head { tensions: [9900, 9900, 9990, 9900], limit: 10_000, per_eighth: [50, 0, -5] }
+  expect coming_up(head, [-1, -1, 0, 0]) == ([(0, -1), (0, 1), (1, -1), (1, 1)], [])
+  expect coming_up(Head { ..head, limit: 9999 }, [-1, -1, 0, 0]) == ([(1, -1), (1, 1)], [0])
+}
+
+test "a bolt is skipped if going down would overstress the head" {
+  // Bolt 1 ends 50 below the others, which stresses the far side to 1041. Another 50 makes it 1081.
+  head = Head { tensions: [1000, 1000, 1000, 1000], limit: 1020, per_eighth: [50] }
+  expect coming_up(head, [-1, 0, 0, 0]) == ([(0, -1), (0, 1)], [])
+  expect coming_up(Head { ..head, limit: 1019 }, [-1, 0, 0, 0]) == ([], [0])
+}
+
+test "a bolt is skipped if going down would leave it or its neighbor slack" {
+  (taut, slack) =
+    each(([111, 500, 500, 500], [110, 500, 500, 500]), ([500, 500, 500, 21], [500, 500, 500, 20]))
+  head = Head { tensions: taut.map(start => start), limit: 1000, per_eighth: [50, 10] }
+  expect coming_up(head, [-1, -1, 0, 0]).1 == []
+  expect coming_up(Head { ..head, tensions: slack.map(start => start) }, [-1, -1, 0, 0])
+    == ([(1, -1), (1, 1)], [0])
+}
 
 // How many loosened bolts came up, and how many couldn't.
 data CameUp { done: Int = 0, skipped: Int = 0 }

@@ -1,4 +1,5 @@
 // Gives each drum of a corps its target, and tunes it. The snares all share one target.
+import ./come_up { comes_up_from, only_adds_steps }
 import ./corps { Corps }
 import ./lowering { is_lowered_for_tuned_snare, is_near_median, lower_snares }
 import ./median { median_pitch }
@@ -11,20 +12,7 @@ pub fn tune_corps(corps: Corps) -> Results uses nothing {
   claim if corps.come_up { comes_up_from(result, without) } else { identical(result, without) }
 
   direct = tune_directly(Corps { ..corps, come_up: false })
-  if not corps.come_up { return direct }
-
-  verdicts =
-    direct.verdicts.map(verdict => Verdict { ..verdict, outcome: verdict.outcome.with_come_up() })
-  Results { ..direct, verdicts }
-}
-
-spec fn comes_up_from(results: Results, direct: Results) -> Bool {
-  results.snares_lowered_for == direct.snares_lowered_for
-    and results.verdicts.size == direct.verdicts.size
-    and every i, verdict in results.verdicts {
-      identical(verdict, Verdict { ..direct.verdicts[i], outcome: verdict.outcome })
-        and verdict.outcome.comes_up_from(direct.verdicts[i].outcome)
-    }
+  if corps.come_up { come_up.add_steps(direct) } else { direct }
 }
 
 // Asking to come up changes no target, total, tone, refusal or earlier step. Without `returns`,
@@ -33,20 +21,6 @@ pub proof fn come_up_only_adds_steps(corps: Corps) {
   claim if tune_corps(Corps { ..corps, come_up: false }) returns plain
       and tune_corps(Corps { ..corps, come_up: true }) returns longer {
     only_adds_steps(plain, longer)
-  }
-}
-
-spec fn only_adds_steps(plain: Results, longer: Results) -> Bool {
-  longer.verdicts.size == plain.verdicts.size and every i, verdict in longer.verdicts {
-    identical(verdict.target, plain.verdicts[i].target)
-      and match (plain.verdicts[i].outcome, verdict.outcome) {
-        (:refused(before), :refused(after)) => identical(after, before)
-        (:tuned(before), :tuned(after)) => after.plan.totals == before.plan.totals
-          and identical(after.sound, before.sound)
-          and after.plan.steps.size >= before.plan.steps.size
-          and after.plan.steps[..before.plan.steps.size] == before.plan.steps
-        else => false
-      }
   }
 }
 

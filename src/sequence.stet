@@ -115,63 +115,6 @@ fn repeat_pass(head: Head, totals: [Int], order: [Size], largest: Int) -> List<S
   none
 }
 
-// Takes each loosened bolt down another eighth and back up, so that its thread has no play. Returns
-// the bolts that it skipped, because going down wasn't safe.
-pub fn come_up(edit plan: Plan) -> List<Size> {
-  claim has_come_up(old plan, plan, result)
-
-  var skipped = List<Size>()
-  for bolt in 0..plan.totals.size {
-    invariant plan.head == (old plan).head and plan.totals == (old plan).totals
-    invariant plan.tensions == (old plan).tensions
-    invariant plan.steps == (old plan).steps + steps_up(old plan, bolt)
-    invariant every other: Size {
-      skipped.has(other) == (other < bolt and is_stuck(old plan, other))
-    }
-
-    if plan.totals[bolt] >= 0 { continue }
-
-    if not plan.try_step(Step { bolt, eighths: -1 }) {
-      skipped.push(bolt)
-    } else if not plan.try_step(Step { bolt, eighths: 1 }) {
-      panic("coming back up restores tensions that were safe")
-    }
-  }
-
-  skipped
-}
-
-// The steps are the direct ones and then those that come up, and they end in the same place. The
-// bolts that are skipped are exactly the loosened ones that have no room.
-pub spec fn has_come_up(direct: Plan, plan: Plan, skipped: [Size]) -> Bool {
-  plan.head == direct.head
-    and plan.totals == direct.totals
-    and plan.tensions == direct.tensions
-    and plan.steps == direct.steps + steps_up(direct, direct.totals.size)
-    and every bolt: Size { skipped.has(bolt) == is_stuck(direct, bolt) }
-}
-
-// The steps that bring up the first `count` bolts.
-spec fn steps_up(direct: Plan, count: Size) -> [Step] {
-  if count == 0 { return [] }
-  bolt = count - 1
-  if not (is_loosened(direct, bolt) and has_room_below(direct, bolt)) {
-    return steps_up(direct, bolt)
-  }
-
-  steps_up(direct, bolt) + [Step { bolt, eighths: -1 }, Step { bolt, eighths: 1 }]
-}
-
-spec fn is_loosened(plan: Plan, bolt: Int) -> Bool { (plan.totals.get(bolt) else 0) < 0 }
-
-spec fn has_room_below(plan: Plan, bolt: Size) -> Bool {
-  plan.has_room_for(Step { bolt, eighths: -1 })
-}
-
-spec fn is_stuck(plan: Plan, bolt: Size) -> Bool {
-  is_loosened(plan, bolt) and not has_room_below(plan, bolt)
-}
-
 // Returns every bolt once, each one across the head from the last or nearly so.
 fn cross_order(count: Size) -> List<Size> {
   require count > 0

@@ -1,6 +1,6 @@
 import ./head { Head }
 
-fn arranged(head: Head, totals: [Int]) -> Plan? { arrange(try plan.start(head), totals) }
+pub fn arranged(head: Head, totals: [Int]) -> Plan? { arrange(try plan.start(head), totals) }
 
 fn steps_for(head: Head, totals: [Int]) -> List<(Int, Int)>? {
   arranged(head, totals).map(done => done.steps.map(step => (Int(step.bolt), step.eighths)))
@@ -79,44 +79,6 @@ test "an order that would creep on for more than 100 passes isn't given" {
   head = Head { tensions: [5, 5, 5, 5], limit: 100, per_eighth: [4, 0, -4] }
   expect arranged(head, [100, 0, 100, 0]) is not none
   expect arranged(head, [2000, 0, 2000, 0]) is none
-}
-
-// Returns the steps that coming up adds to those for these totals, and the bolts that it skips.
-fn coming_up(head: Head, totals: [Int]) -> (List<(Int, Int)>, List<Size>) {
-  direct = arranged(head, totals) else panic("there's a safe order")
-  var longer = copy direct
-  skipped = come_up(edit longer)
-  expect longer.steps[..direct.steps.size] == direct.steps
-  expect longer.totals == direct.totals and longer.tensions == direct.tensions
-  (longer.steps[direct.steps.size..].map(step => (Int(step.bolt), step.eighths)), skipped)
-}
-
-test "each loosened bolt goes down an eighth and comes back up, lowest bolt first" {
-  head = Head { tensions: [500, 500, 500, 500], limit: 1000, per_eighth: [50, 10] }
-  expect coming_up(head, [2, -1, -3, 0]) == ([(1, -1), (1, 1), (2, -1), (2, 1)], [])
-  expect coming_up(head, [each(0, 3), 0, 0, 0]) == ([], [])
-}
-
-test "a bolt is skipped if going down would rock the far one beyond the limit" {
-  head = Head { tensions: [9900, 9900, 9990, 9900], limit: 10_000, per_eighth: [50, 0, -5] }
-  expect coming_up(head, [-1, -1, 0, 0]) == ([(0, -1), (0, 1), (1, -1), (1, 1)], [])
-  expect coming_up(Head { ..head, limit: 9999 }, [-1, -1, 0, 0]) == ([(1, -1), (1, 1)], [0])
-}
-
-test "a bolt is skipped if going down would overstress the head" {
-  // Bolt 1 ends 50 below the others, which stresses the far side to 1041. Another 50 makes it 1081.
-  head = Head { tensions: [1000, 1000, 1000, 1000], limit: 1020, per_eighth: [50] }
-  expect coming_up(head, [-1, 0, 0, 0]) == ([(0, -1), (0, 1)], [])
-  expect coming_up(Head { ..head, limit: 1019 }, [-1, 0, 0, 0]) == ([], [0])
-}
-
-test "a bolt is skipped if going down would leave it or its neighbor slack" {
-  (taut, slack) =
-    each(([111, 500, 500, 500], [110, 500, 500, 500]), ([500, 500, 500, 21], [500, 500, 500, 20]))
-  head = Head { tensions: taut.map(start => start), limit: 1000, per_eighth: [50, 10] }
-  expect coming_up(head, [-1, -1, 0, 0]).1 == []
-  expect coming_up(Head { ..head, tensions: slack.map(start => start) }, [-1, -1, 0, 0])
-    == ([(1, -1), (1, 1)], [0])
 }
 
 test "if passes jam, the steps start as single eighths, and grow as they make room" {

@@ -94,24 +94,6 @@ pub fn tune(head: Head, membrane: Membrane, target: F64) -> Outcome {
   :refused(:out_of_reach(missed))
 }
 
-// Adds the steps that bring a tuned drum's loosened bolts up to pitch.
-pub fn Outcome.with_come_up(self) -> Outcome {
-  claim result.comes_up_from(self)
-
-  :tuned(direct) = self else return self
-  var plan = copy direct.plan
-  cant_come_up = sequence.come_up(edit plan)
-  :tuned(Tuning { plan, sound: direct.sound, cant_come_up })
-}
-
-// A refusal stays as it is. A tuning keeps its totals, tones and steps, and then its bolts come up.
-pub spec fn Outcome.comes_up_from(self, direct: Outcome) -> Bool {
-  :tuned(before) = direct else return identical(self, direct)
-  self is :tuned(after)
-    and identical(after.sound, before.sound)
-    and sequence.has_come_up(before.plan, after.plan, after.cant_come_up)
-}
-
 // The plan starts from this head and goes straight to its totals in small steps, and the sound is
 // that of the tensions that it ends with.
 pub spec fn Tuning.is_right_for(self, head: Head, membrane: Membrane) -> Bool {
