@@ -17,6 +17,11 @@ const max_pitches_tried = 8
 pub fn lower_snares(at_median: Results, median: F64) -> Results {
   proved require at_median.snares_lowered_for is none and is_near_median(at_median, median)
   proved require every verdict in at_median.verdicts { verdict.is_true_of_its_drum() }
+  claim retunes_only_snares(result, at_median)
+  claim every i, verdict in result.verdicts {
+    if at_median.verdicts[i].outcome is :tuned(_) { verdict.outcome is :tuned(_) }
+  }
+
   claim is_near_median(result, median) and is_lowered_for_tuned_snare(result)
   claim result.snares_share_target()
   claim every verdict in result.verdicts { verdict.is_true_of_its_drum() }
@@ -26,10 +31,7 @@ pub fn lower_snares(at_median: Results, median: F64) -> Results {
     invariant is_near_median(results, median) and is_lowered_for_tuned_snare(results)
     invariant results.snares_share_target()
     invariant every verdict in results.verdicts { verdict.is_true_of_its_drum() }
-    invariant results.verdicts.size == at_median.verdicts.size
-    invariant every i, verdict in results.verdicts {
-      identical(verdict.drum, at_median.verdicts[i].drum)
-    }
+    invariant retunes_only_snares(results, at_median)
 
     lower = results.verdicts
       .filter(verdict => verdict.drum.kind is :snare and verdict.outcome is :refused(_))
@@ -46,6 +48,16 @@ pub fn lower_snares(at_median: Results, median: F64) -> Results {
   }
 
   results
+}
+
+// Each drum's verdict is as it was, or else it's a snare's that was tuned again to its new target.
+spec fn retunes_only_snares(results: Results, before: Results) -> Bool {
+  results.verdicts.size == before.verdicts.size and every i, verdict in results.verdicts {
+    identical(verdict, before.verdicts[i])
+      or (identical(verdict.drum, before.verdicts[i].drum)
+        and verdict.drum.kind is :snare
+        and identical(verdict.outcome, tune_drum(verdict.drum, verdict.target)))
+  }
 }
 
 // The snares are at the median, or are said to be lowered and are at most 100 cents below it.

@@ -1,4 +1,4 @@
-import ./corps { Drum, Name }
+import ./corps { Name }
 import ./head { Change }
 import ./pitch { cents_above }
 
