@@ -66,32 +66,17 @@ pub fn tune(head: Head, membrane: Membrane, target: F64) -> Outcome {
   unturned = plan.start(head) else return :refused(:already_beyond_limit)
   if target > highest_pitch(head, membrane) { return :refused(:needs_more_than_limit) }
 
-  untouched = membrane.sound(unturned.tensions)
-  var missed: F64? = none
-  if nearest_tuning(unturned, membrane, target) is some(tuning) {
-    is_worthwhile = untouched is not some(sound)
-      or not is_on_pitch(head, membrane, sound.pitch(), target)
-      or tuning_error(sound, target) - tuning_error(tuning.sound, target) >= least_gain
-    if is_worthwhile and is_on_pitch(head, membrane, tuning.sound.pitch(), target) {
-      return :tuned(tuning)
-    }
+  left_alone = tuning_of(unturned, membrane)
+  turned = nearest_tuning(unturned, membrane, target)
 
-    missed = tuning.sound.pitch()
+  // A drum gets turns if they bring it to its pitch. One that's there already is left alone, unless
+  // they keep it there and gain enough. It's refused only if it's off pitch either way.
+  match (if_on_pitch(left_alone, membrane, target), if_on_pitch(turned, membrane, target)) {
+    (none, some(after)) => :tuned(after)
+    (some(now), some(after)) if gain(now, after, target) >= least_gain => :tuned(after)
+    (some(now), _) => :tuned(now)
+    (none, none) => :refused(:out_of_reach(nearest_pitch(left_alone, turned, target)))
   }
-
-  // The search tries to even the head out, which may gain nothing, or not be safe at the limit.
-  if untouched is some(sound) {
-    if is_on_pitch(head, membrane, sound.pitch(), target) {
-      return :tuned(Tuning { plan: unturned, sound })
-    }
-
-    // The search's pitch comes first, since the snares may be able to come down to it. But a flat
-    // head is no nearer for being made flatter.
-    found = missed else sound.pitch()
-    missed = if found < sound.pitch() < target { sound.pitch() } else { found }
-  }
-
-  :refused(:out_of_reach(missed))
 }
 
 // The plan starts from this head and goes straight to its totals in small steps, and the sound is
@@ -101,6 +86,49 @@ pub spec fn Tuning.is_right_for(self, head: Head, membrane: Membrane) -> Bool {
     and sequence.goes_straight(@plan)
     and membrane.sound(@plan.tensions) is some(sound)
     and identical(sound, @sound)
+}
+
+// Returns none if the plan leaves part of the head slack, so that it has no tones.
+fn tuning_of(plan: Plan, membrane: Membrane) -> Tuning? {
+  Tuning { plan, sound: try membrane.sound(plan.tensions) }
+}
+
+// No tensions within the limit give a higher pitch than the limit all around.
+pub fn highest_pitch(head: Head, membrane: Membrane) -> F64 { membrane.even_pitch(F64(head.limit)) }
+
+fn if_on_pitch(tuning: Tuning?, membrane: Membrane, target: F64) -> Tuning? {
+  found = try tuning
+  if is_on_pitch(found.plan.head, membrane, found.sound.pitch(), target) { found } else { none }
+}
+
+fn is_on_pitch(head: Head, membrane: Membrane, reached: F64, target: F64) -> Bool {
+  claim result == is_close_enough(head, membrane, reached, target)
+
+  cents_off(reached, target) <= tolerance_in_cents(head, membrane, target)
+}
+
+fn tolerance_in_cents(head: Head, membrane: Membrane, target: F64) -> F64 {
+  one_eighth_sharp = membrane.even_pitch(membrane.even_tension(target) + head.mean_effect())
+  min(max(fine_cents, cents_above(one_eighth_sharp, target)), coarse_cents)
+}
+
+// The tolerance that README.md promises. It has its own numbers and its own formula for cents, so
+// that a slip in the code's can't change both.
+pub spec fn is_close_enough(head: Head, membrane: Membrane, reached: F64, target: F64) -> Bool {
+  one_eighth_sharp = membrane.even_pitch(membrane.even_tension(target) + head.mean_effect())
+  off = interval(reached, target).abs()
+  off <= 50.0 and off <= max(3.0, interval(one_eighth_sharp, target))
+}
+
+pub spec fn interval(upper: F64, lower: F64) -> F64 { 1200.0 * (upper / lower).log2() }
+
+// Returns how many Hz the turns cut a drum's error by.
+fn gain(now: Tuning, after: Tuning, target: F64) -> F64 {
+  tuning_error(now.sound, target) - tuning_error(after.sound, target)
+}
+
+fn tuning_error(sound: Sound, target: F64) -> F64 {
+  sound.worst_beat() + (sound.pitch() - target).abs()
 }
 
 // A head that's on pitch already gets no steps, unless they cut its error by at least 0.10.
@@ -115,32 +143,12 @@ spec fn error_of(sound: Sound, target: F64) -> F64 {
   (sound.tones.map(tone => tone.beat()).max() else 0.0) + (sound.pitch() - target).abs()
 }
 
-// The tolerance that README.md promises. It has its own numbers and its own formula for cents, so
-// that a slip in the code's can't change both.
-pub spec fn is_close_enough(head: Head, membrane: Membrane, reached: F64, target: F64) -> Bool {
-  one_eighth_sharp = membrane.even_pitch(membrane.even_tension(target) + head.mean_effect())
-  off = interval(reached, target).abs()
-  off <= 50.0 and off <= max(3.0, interval(one_eighth_sharp, target))
-}
-
-pub spec fn interval(upper: F64, lower: F64) -> F64 { 1200.0 * (upper / lower).log2() }
-
-// No tensions within the limit give a higher pitch than the limit all around.
-pub fn highest_pitch(head: Head, membrane: Membrane) -> F64 { membrane.even_pitch(F64(head.limit)) }
-
-fn tolerance_in_cents(head: Head, membrane: Membrane, target: F64) -> F64 {
-  one_eighth_sharp = membrane.even_pitch(membrane.even_tension(target) + head.mean_effect())
-  min(max(fine_cents, cents_above(one_eighth_sharp, target)), coarse_cents)
-}
-
-fn is_on_pitch(head: Head, membrane: Membrane, reached: F64, target: F64) -> Bool {
-  claim result == is_close_enough(head, membrane, reached, target)
-
-  cents_off(reached, target) <= tolerance_in_cents(head, membrane, target)
-}
-
-fn tuning_error(sound: Sound, target: F64) -> F64 {
-  sound.worst_beat() + (sound.pitch() - target).abs()
+// Returns the pitch that a refusal offers. The search's comes first, since the snares may be able
+// to come down to it. But a flat head is no nearer for being made flatter.
+fn nearest_pitch(left_alone: Tuning?, turned: Tuning?, target: F64) -> F64? {
+  (now, found) = (left_alone?.sound.pitch(), turned?.sound.pitch())
+  if now is some(own) and found is some(reached) and reached < own < target { return own }
+  found else now
 }
 
 // Searches until it has safe steps whose full solution is on pitch, or else returns the nearest.
@@ -153,14 +161,14 @@ fn nearest_tuning(unturned: Plan, membrane: Membrane, target: F64) -> Tuning? {
   leeway = needed - membrane.even_tension(flattest)
   var goal = Goal { aim: needed, leeway }, nearest: Tuning? = none
   for _ in 0..max_attempts {
-    steps = search.best_plan(unturned, goal)
-    sound = membrane.sound(steps.tensions) else break
-    if nearest is some(best) and not is_nearer(sound, best.sound, target) { break }
-    nearest = Tuning { plan: steps, sound }
-    if is_on_pitch(head, membrane, sound.pitch(), target) { break }
+    found = tuning_of(search.best_plan(unturned, goal), membrane) else break
+    if nearest is some(best) and not is_nearer(found.sound, best.sound, target) { break }
+    nearest = found
+    reached = found.sound.pitch()
+    if is_on_pitch(head, membrane, reached, target) { break }
 
     // Unevenness that the turns can't remove flattens the pitch, so aim higher by as much.
-    goal.aim = needed * mean_tension(steps.tensions) / membrane.even_tension(sound.pitch())
+    goal.aim = needed * mean_tension(found.plan.tensions) / membrane.even_tension(reached)
   }
 
   nearest
