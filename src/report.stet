@@ -4,6 +4,7 @@ import ./corps { Drum }
 import ./membrane { Mode, Sound }
 import ./pitch { cents_above }
 import ./plan { Plan }
+import ./readings { Readings }
 import ./tuning { Refusal, Tuning }
 import ./verdict { Results, Verdict }
 
@@ -44,7 +45,7 @@ fn describe_drum(verdict: Verdict) -> List<Text> {
   match verdict.outcome {
     :refused(refusal) => paragraphs.push("Refused: {explain(refusal, drum, verdict.target)}\n")
     :tuned(tuning) => {
-      paragraphs.append(describe_turns(tuning, drum))
+      paragraphs.append(describe_turns(tuning, Readings(drum)))
       sounds.push(("after", tuning.sound))
     }
   }
@@ -59,17 +60,18 @@ fn describe_target(verdict: Verdict) -> Text {
 }
 
 fn explain(refusal: Refusal, drum: Drum, target: F64) -> Text {
-  unit = if drum.taps is none { "N/m" } else { "Hz" }
-  limit = "the limit of {given_limit(drum)} {unit}"
+  readings = Readings(drum)
+  unit = readings.unit.symbol
+  limit = "the limit of {readings.given_limit()} {unit}"
   highest = round_down(tuning.highest_pitch(drum.head(), drum.membrane()))
   match refusal {
     :already_beyond_limit => {
       bolt = drum.tensions.find_max_by(tension => tension) else panic("a head has bolts")
-      "bolt {bolt + 1} is at {given_reading(drum, bolt)} {unit}, which is beyond {limit}.\n"
+      "bolt {bolt + 1} is at {readings.given_at(bolt)} {unit}, which is beyond {limit}.\n"
         + "Slacken the head, and measure it again."
     }
     :needs_more_than_limit => {
-      "this pitch needs {describe_need(drum, target)} {unit}, which is beyond {limit}.\n"
+      "this pitch needs {readings.needed_for(target)} {unit}, which is beyond {limit}.\n"
         + "With every bolt at the limit, the head would sound {hertz(highest)} Hz."
     }
     :out_of_reach(nearest) => {
@@ -83,29 +85,7 @@ fn explain(refusal: Refusal, drum: Drum, target: F64) -> Text {
   }
 }
 
-// This is rounded up, so that with a limit of as much, the pitch isn't said to need more. It may
-// still be out of reach, since whole eighths can't put every bolt right at the limit.
-fn describe_need(drum: Drum, target: F64) -> Text {
-  needed = drum.membrane().even_tension(target).ceil()
-  if drum.taps is none { return needed.to_fixed(0) }
-  "taps of {tap(round_up(drum.membrane().tap(needed)))}"
-}
-
-// A figure that the tuner gave is printed from that, and not from its rounded tension.
-fn given_limit(drum: Drum) -> Text {
-  if drum.taps is some(taps) { tap(taps.limit) } else { "{drum.limit}" }
-}
-
-fn given_reading(drum: Drum, bolt: Size) -> Text {
-  if drum.taps is some(taps) { tap(taps.now[bolt]) } else { "{drum.tensions[bolt]}" }
-}
-
-// Returns what a bolt with this tension reads, in the drum's own unit.
-fn reading(drum: Drum, tension: Int) -> Text {
-  if drum.taps is none { "{tension}" } else { tap(drum.membrane().tap(F64(tension))) }
-}
-
-fn describe_turns(tuning: Tuning, drum: Drum) -> List<Text> {
+fn describe_turns(tuning: Tuning, readings: Readings) -> List<Text> {
   beat = hertz(tuning.sound.worst_beat())
   if tuning.plan.steps.is_empty() {
     if beat == "0.00" { return ["No turns are needed.\n"] }
@@ -117,12 +97,12 @@ fn describe_turns(tuning: Tuning, drum: Drum) -> List<Text> {
     paragraphs.push("Warning: after these turns, the head beats {beat} times a second.\n")
   }
 
-  paragraphs.push(step_table(tuning.plan, drum))
+  paragraphs.push(step_table(tuning.plan, readings))
   if not tuning.cant_come_up.is_empty() {
     paragraphs.push(tuning.cant_come_up.map(explain_cant_come_up).join(""))
   }
 
-  paragraphs + [bolt_table(tuning.plan, drum)]
+  paragraphs + [bolt_table(tuning.plan, readings)]
 }
 
 fn explain_cant_come_up(bolt: Size) -> Text {
@@ -130,26 +110,26 @@ fn explain_cant_come_up(bolt: Size) -> Text {
     + "or beyond the limit.\n"
 }
 
-fn step_table(plan: Plan, drum: Drum) -> Text {
+fn step_table(plan: Plan, readings: Readings) -> Text {
   var rows: List<List<Text>> = [["Step", "Bolt", "Turn"]]
   for i, step in plan.steps {
     rows.push(["{i + 1}", "{step.bolt + 1}", turn(step.eighths)])
   }
 
-  if drum.taps is not none {
-    rows[0].push("Tap after")
-    for i, tension in plan.turned_tensions() { rows[i + 1].push(reading(drum, tension)) }
+  if readings.unit.is_shown_at_each_step {
+    rows[0].push("{readings.unit.heading} after")
+    for i, tension in plan.turned_tensions() { rows[i + 1].push(readings.predicted(tension)) }
   }
 
   unicode.format_table(rows, [:right, :right, :left, :right])
 }
 
-fn bolt_table(plan: Plan, drum: Drum) -> Text {
-  measure = if drum.taps is none { "N/m" } else { "Tap" }
+fn bolt_table(plan: Plan, readings: Readings) -> Text {
+  measure = readings.unit.heading
   var rows: List<List<Text>> = [["Bolt", "Total", "{measure} now", "{measure} after"]]
   for bolt, total in plan.totals {
-    after = reading(drum, plan.tensions[bolt])
-    rows.push(["{bolt + 1}", turn(total), given_reading(drum, bolt), after])
+    after = readings.predicted(plan.tensions[bolt])
+    rows.push(["{bolt + 1}", turn(total), readings.given_at(bolt), after])
   }
 
   unicode.format_table(rows, [:right, :left, :right, :right])
@@ -239,20 +219,10 @@ fn cents(amount: F64) -> Text {
 
 fn hertz(frequency: F64) -> Text { frequency.to_fixed(2) }
 
-fn tap(frequency: F64) -> Text { frequency.to_fixed(1) }
-
 // Rounds down to a hundredth. `floor` wouldn't do, since multiplying by 100 can itself round up.
 fn round_down(frequency: F64) -> F64 {
   claim if 0.0 <= frequency <= 1.0e9 { frequency - 0.0101 < result <= frequency }
 
   hundredths = (frequency * 100.0).round()
   if hundredths / 100.0 <= frequency { hundredths / 100.0 } else { (hundredths - 1.0) / 100.0 }
-}
-
-// Rounds up to a tenth, with the same care.
-fn round_up(frequency: F64) -> F64 {
-  claim if 0.0 <= frequency <= 1.0e9 { frequency <= result < frequency + 0.101 }
-
-  tenths = (frequency * 10.0).round()
-  if tenths / 10.0 >= frequency { tenths / 10.0 } else { (tenths + 1.0) / 10.0 }
 }

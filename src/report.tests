@@ -149,12 +149,12 @@ test "steps come with a warning exactly when the worst beat prints as more than 
   var beating = copy done
   beating.sound.tones[Int(mode)] = Tone { mode, low: 900.0, high: 900.0 + beat }
 
-  var expected = describe_turns(done, drum)
+  var expected = describe_turns(done, Readings(drum))
   if printed != "" {
     expected.insert(0, "Warning: after these turns, the head beats {printed} times a second.\n")
   }
 
-  expect describe_turns(beating, drum) == expected
+  expect describe_turns(beating, Readings(drum)) == expected
 }
 
 test "the printed taps are those of the steps so far, and none passes the tap_limit" (seed: u16) {
