@@ -115,18 +115,6 @@ fn Patch.bands(self, pull: [Harmonic]) -> [Patch; 2] {
   ]
 }
 
-// Returns the larger principal stress at a point.
 fn stress_at(pull: [Harmonic], point: Point) -> F64 {
-  (step_cos, step_sin) = (point.angle.cos(), point.angle.sin())
-  var cos = 1.0, sin = 0.0, radial = 0.0, hoop = 0.0, shear = 0.0
-  for order, harmonic in pull {
-    profile = stress.profile(order, point.radius)
-    along = harmonic.cosine * cos + harmonic.sine * sin
-    radial += along * profile.radial
-    hoop += along * profile.hoop
-    shear += (harmonic.cosine * sin - harmonic.sine * cos) * profile.shear
-    (cos, sin) = (cos * step_cos - sin * step_sin, sin * step_cos + cos * step_sin)
-  }
-
-  (radial + hoop) / 2.0 + ((radial - hoop) / 2.0).hypot(shear)
+  stress.at_point(pull, point.radius, point.angle).larger()
 }

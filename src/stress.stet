@@ -9,6 +9,12 @@ import math { pi, tau }
 // One harmonic of the rim's pull: cosine * cos(order * angle) + sine * sin(order * angle).
 pub data Harmonic { cosine: F64, sine: F64 }
 
+// Returns the same harmonic measured from another angle, given the cosine and sine of order *
+// angle.
+fn Harmonic.turned(self, cos: F64, sin: F64) -> Harmonic {
+  Harmonic { cosine: @cosine * cos + @sine * sin, sine: @sine * cos - @cosine * sin }
+}
+
 // The stress at one radius, for a pull of cos(order * angle). The radial and hoop stresses vary
 // around the head as that cosine does, and the shear as the sine.
 pub data Profile { radial: F64, hoop: F64, shear: F64 }
@@ -50,6 +56,38 @@ pub fn profile(order: Size, radius: F64) -> Profile {
   }
 }
 
+// The stress at one point: along the radius, around the head, and the shear between those.
+pub type Stress { radial: F64 = 0.0, hoop: F64 = 0.0, shear: F64 = 0.0 }
+
+// Adds the stress that one harmonic of the pull makes at angle 0, where it has this profile.
+fn Stress.add(edit self, harmonic: Harmonic, per_unit: Profile) {
+  @radial += harmonic.cosine * per_unit.radial
+  @hoop += harmonic.cosine * per_unit.hoop
+  @shear -= harmonic.sine * per_unit.shear
+}
+
+// The principal stresses are the most and the least that the head is stretched, in any direction.
+pub fn Stress.larger(self) -> F64 { @mean() + @deviation() }
+
+fn Stress.smaller(self) -> F64 { @mean() - @deviation() }
+
+fn Stress.mean(self) -> F64 { (@radial + @hoop) / 2.0 }
+
+fn Stress.deviation(self) -> F64 { ((@radial - @hoop) / 2.0).hypot(@shear) }
+
+// Returns the stress at any one point. Each harmonic's angle comes from the last one's, since a
+// cosine is slow.
+pub fn at_point(pull: [Harmonic], radius: F64, angle: F64) -> Stress {
+  (step_cos, step_sin) = (angle.cos(), angle.sin())
+  var total = Stress {}, cos = 1.0, sin = 0.0
+  for order, harmonic in pull {
+    total.add(harmonic.turned(cos, sin), profile(order, radius))
+    (cos, sin) = (cos * step_cos - sin * step_sin, sin * step_cos + cos * step_sin)
+  }
+
+  total
+}
+
 const sampled_rings = 16
 const sampled_spokes = 96
 
@@ -62,7 +100,7 @@ pub fn is_taut(pull: [Harmonic]) -> Bool {
 
   for spoke in 0..sampled_spokes {
     seen = turned(pull, tau * F64(spoke) / F64(sampled_spokes))
-    if profiles.any(ring => least_stress(seen, ring) <= 0.0) { return false }
+    if profiles.any(ring => on_ring(seen, ring).smaller() <= 0.0) { return false }
   }
 
   true
@@ -71,22 +109,14 @@ pub fn is_taut(pull: [Harmonic]) -> Bool {
 // Returns the same pull, with angles measured from `angle`.
 fn turned(pull: [Harmonic], angle: F64) -> List<Harmonic> {
   List.filled_by(pull.size, order => {
-    (cos, sin) = ((F64(order) * angle).cos(), (F64(order) * angle).sin())
-    Harmonic {
-      cosine: pull[order].cosine * cos + pull[order].sine * sin,
-      sine: pull[order].sine * cos - pull[order].cosine * sin,
-    }
+    pull[order].turned((F64(order) * angle).cos(), (F64(order) * angle).sin())
   })
 }
 
-// Returns the smaller principal stress at angle 0, on the ring that has these profiles.
-fn least_stress(pull: [Harmonic], ring: [Profile]) -> F64 {
-  var radial = 0.0, hoop = 0.0, shear = 0.0
-  for order, harmonic in pull {
-    radial += harmonic.cosine * ring[order].radial
-    hoop += harmonic.cosine * ring[order].hoop
-    shear -= harmonic.sine * ring[order].shear
-  }
-
-  (radial + hoop) / 2.0 - ((radial - hoop) / 2.0).hypot(shear)
+// Returns the stress at angle 0, on the ring that has these profiles. On a grid, this lets each
+// ring's profiles and each spoke's pull be worked out only once.
+fn on_ring(pull: [Harmonic], ring: [Profile]) -> Stress {
+  var total = Stress {}
+  for order, harmonic in pull { total.add(harmonic, ring[order]) }
+  total
 }

@@ -71,5 +71,5 @@ test "a head goes slack just where its weakest cut has no pull left" {
 
 test "shear alone can make a point slack" {
   ring = [Profile { radial: 1.0, hoop: 1.0, shear: 1.0 }]
-  expect least_stress([Harmonic { cosine: 100.0, sine: 130.0 }], ring) == -30.0
+  expect on_ring([Harmonic { cosine: 100.0, sine: 130.0 }], ring).smaller() == -30.0
 }
