@@ -8,12 +8,18 @@ import ./stress { Harmonic }
 const precision = 1.0e-6
 
 // Returns the peak in N/m, for these tensions at the bolts.
-pub fn stress_of(tensions: [Int]) -> F64 { climb(tensions, floor: 0.0, enough: F64.infinity()) }
+pub fn stress_of(tensions: [Int]) -> F64 {
+  var survey = Survey(tensions), highest = 0.0
+  while survey.find_above(highest) is some(higher) { highest = higher }
+  highest
+}
 
 // Returns whether the peak is at most `bound`. It's false if that's too close to tell.
 pub fn is_within(tensions: [Int], bound: F64) -> Bool {
-  floor = bound / (1.0 + precision)
-  rough_ceiling(tensions) <= bound or climb(tensions, floor, enough: floor) <= floor
+  if rough_ceiling(tensions) <= bound { return true }
+
+  var survey = Survey(tensions)
+  survey.find_above(bound / (1.0 + precision)) is none
 }
 
 // No harmonic stresses any point by more than this many times its amplitude.
@@ -39,16 +45,44 @@ data Point { radius: F64, angle: F64 }
 // radius, for the first angle and the last, and then at the outer.
 data Patch { first: Point, last: Point, corners: [F64; 4] }
 
-// Returns the peak, or `floor` if that's more. It stops at the first stress that's above `enough`.
+// A search of one head for high stresses. `patches` are the parts that it hasn't yet ruled out.
+type Survey { pull: List<Harmonic>, at_bolts: F64, bounds: Bounds, patches: Deque<Patch> }
+
+fn Survey.new(tensions: [Int]) -> Survey {
+  pull = stress.harmonics(tensions.map(tension => F64(tension)), basis.max_order)
+  at_bolts = peak_at_bolts(tensions, pull[1])
+  (bounds, patches) = (Bounds(pull), Deque.of([whole_head(pull)]))
+  Survey { pull, at_bolts, bounds, patches }
+}
+
+// Returns a stress in the head that's above `level`, or none if there isn't one, to `precision`.
+// Each call goes on from the last, so its level must be at least what that one found.
 //
 // A grid would miss a peak between its points. So this keeps halving any patch in which the stress
-// could bulge above the highest that it has found.
-fn climb(tensions: [Int], floor: F64, enough: F64) -> F64 {
-  pull = stress.harmonics(tensions.map(tension => F64(tension)), basis.max_order)
-  var highest = max(floor, peak_at_bolts(tensions, pull[1]))
+// could bulge higher.
+fn Survey.find_above(edit self, level: F64) -> F64? {
+  if @at_bolts > level { return @at_bolts }
+  if @bounds.ceiling <= level { return none }
 
-  // These are the most that the stress can be, and its second derivatives by angle and by radius.
-  // The one by angle is for the rim, and shrinks at least as fast as the radius.
+  while @patches.pop_front() is some(patch) {
+    at_corners = patch.corners.max() else panic("a patch has corners")
+    (around, outward) = @bounds.bulges(patch)
+    if at_corners + around + outward > max(level, at_corners) * (1.0 + precision) {
+      halves = if around > outward { patch.sectors(@pull) } else { patch.bands(@pull) }
+      for half in halves { @patches.push_back(half) }
+    }
+
+    if at_corners > level { return at_corners }
+  }
+
+  none
+}
+
+// These are the most that the stress can be, and its second derivatives by angle and by radius. The
+// one by angle is for the rim, and shrinks at least as fast as the radius.
+data Bounds { ceiling: F64, bend_around: F64, bend_outward: F64 }
+
+fn Bounds.new(pull: [Harmonic]) -> Bounds {
   var ceiling = 0.0, bend_around = 0.0, bend_outward = 0.0
   for order, harmonic in pull {
     most = gain(order) * (harmonic.cosine.powi(2) + harmonic.sine.powi(2)).sqrt()
@@ -57,22 +91,14 @@ fn climb(tensions: [Int], floor: F64, enough: F64) -> F64 {
     bend_outward += most * F64(3 * order * (order - 1))
   }
 
-  if ceiling <= highest { return highest }
+  Bounds { ceiling, bend_around, bend_outward }
+}
 
-  var patches = Deque.of([whole_head(pull)])
-  while highest <= enough and patches.pop_front() is some(patch) {
-    at_corners = patch.corners.max() else panic("a patch has corners")
-    highest = max(highest, at_corners)
-    span = patch.last.angle - patch.first.angle
-    bulge_around = bend_around * patch.last.radius * span.powi(2) / 8.0
-    bulge_outward = bend_outward * (patch.last.radius - patch.first.radius).powi(2) / 8.0
-    if at_corners + bulge_around + bulge_outward <= highest * (1.0 + precision) { continue }
-
-    halves = if bulge_around > bulge_outward { patch.sectors(pull) } else { patch.bands(pull) }
-    for half in halves { patches.push_back(half) }
-  }
-
-  highest
+// Returns how far the stress in a patch can bulge above its corners, by angle and by radius.
+fn Bounds.bulges(self, patch: Patch) -> (F64, F64) {
+  span = patch.last.angle - patch.first.angle
+  depth = patch.last.radius - patch.first.radius
+  (@bend_around * patch.last.radius * span.powi(2) / 8.0, @bend_outward * depth.powi(2) / 8.0)
 }
 
 // The pull has a corner at each bolt, which the harmonics round off. But on the rim, the stress is
