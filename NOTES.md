@@ -50,10 +50,8 @@ These are the ones that neither SPEC.md nor README.md gives.
 - If a head is on pitch and gets no turns, the report says that it still beats, unless its worst
   beat prints as 0.00.
 - A head that's so uneven that part of it is slack has no tones printed for now, but is still tuned.
-- If a head is beyond its limit already, the tuner is told to slacken it and measure it again.
-- If no safe whole eighths are found that reach a pitch, the refusal gives the nearest pitch that
-  the search found. If it found none, or only made a flat head flatter, it gives the head's pitch
-  now.
+- If the search found no pitch at all, or only made a flat head flatter, "The nearest was" gives the
+  head's pitch now.
 
 ### The snares' pitch
 - For the median, each snare's pitch is the one that it would have if its tension were evened out,

@@ -18,6 +18,15 @@ expect_text() {
   grep -qF -- "$2" "$1" || { echo "expected '$2' in $1, but got: $(cat "$1")"; exit 1; }
 }
 
+# README.md's first file has to give exactly the report that's shown after it.
+readme_block() {
+  sed -n "/^\`\`\`$1\$/,/^\`\`\`\$/p" "$(dirname "$0")/../README.md" | sed '1d;$d'
+}
+
+readme_block json > tenor.json
+expect_exit 0 "$PROGRAM" tenor.json
+readme_block text | diff - out
+
 example="$(dirname "$0")/../example.json"
 expect_exit 0 "$PROGRAM" "$example"
 expect_text out 'High tenor     240.00    239.88       -0.8          0.27     10'
