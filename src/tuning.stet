@@ -128,6 +128,8 @@ fn gain(now: Tuning, after: Tuning, target: F64) -> F64 {
 }
 
 fn tuning_error(sound: Sound, target: F64) -> F64 {
+  claim identical(result, error_of(sound, target))
+
   sound.worst_beat() + (sound.pitch() - target).abs()
 }
 

@@ -7,8 +7,8 @@ import ./tuning { Outcome }
 // `target` is in Hz, and `note` is its name if it was given as one.
 pub data Verdict { drum: Drum, target: F64, note: Text?, outcome: Outcome }
 
-// Every verdict is made here, for the prover's sake. This claim is proved once, for one drum, and
-// the proofs about a whole corps pass it along without looking inside it, since it's `opaque`.
+// Each drum is tuned through this function for the prover's sake. Its claim is proved once, for one
+// drum. The rule is `opaque`, so proofs about a whole corps just pass it along, and stay quick.
 pub fn Verdict.new(drum: Drum, target: F64, take note: Text?) -> Verdict {
   claim result.is_true_of_its_drum()
 
